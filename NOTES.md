@@ -1,0 +1,20 @@
+# Notes
+
+## Open questions about the spec
+- **One variant type, or several?** The spec says that independent options stay options. Two
+  groups of rules that have nothing to do with each other are independent too, and one list of
+  cases would have to multiply them out. So each group gets a variant type of its own, and
+  "exactly one variant" means exactly one case of each. Rules that all hang together give one type.
+- **What can a rule say?** The spec's example is about flags and presence, so a rule only sees
+  whether a flag is set and whether a field has a value. It can't look at the value.
+- **What is "most informative"?** The field whose answer leaves the fewest combinations of the other
+  fields open. That is a greedy choice, so the cases are few but not always the fewest possible.
+- **What is a converter?** A function of this package that works on records as data, for any
+  description. No converter's source code is generated.
+
+## Rules that must always hold
+1. Every legal record belongs to exactly one case of each variant.
+2. A legal record that is converted, and converted back, is unchanged.
+3. Every value of the new description satisfies the original rules.
+4. A field that no rule mentions never causes a split.
+5. The report lists every record that fits no case, and no other.
