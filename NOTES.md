@@ -18,3 +18,11 @@
 3. Every value of the new description satisfies the original rules.
 4. A field that no rule mentions never causes a split.
 5. The report lists every record that fits no case, and no other.
+
+## Other rules
+- Of two equally informative fields, a flag is split on before an optional field, and then the one
+  that was declared first.
+- A variant's cases are in order of how many fields they turn on. The variants are in the order of
+  their first flags, and those with no flag come last.
+- A name that would clash gets `_2`, `_3` and so on.
+- A rule may mention a required field, which is always on.

@@ -1,0 +1,76 @@
+// Describes the old record's fields, and the variants that replace them.
+import ./layouts { Layout }
+import ./naming
+import ./simplifying { Settings }
+
+pub type Kind = flag | optional | required
+
+// The package only passes `type_name` on to the description, and never checks a value against it.
+pub data Field { name: Text, kind: Kind, type_name: Text }
+
+// The new type: a record with some shared fields, and one more field for each variant.
+pub data Description {
+  name: Text,
+  shared: List<Field>,
+  fixed: Settings,  // The fields that the rules turn on, or off, in every record.
+  variants: List<Variant>,
+}
+
+pub data Variant { name: Text, type_name: Text, cases: List<Case> }
+
+pub data Case {
+  name: Text,
+  fields: List<Field>,  // What a value of this case holds.
+  fixed: Settings,      // The old fields that this case turns on, or off.
+}
+
+// Returns what's left of a field that may be fixed. A fixed flag needn't be stored, an optional
+// field that's on is required, and one that's off is gone.
+pub table remaining(kind: Kind, setting: Bool?) -> Kind? {
+  _         | none        => kind
+  :required | _           => :required
+  :optional | some(true)  => :required
+  :optional | some(false) => none
+  :flag     | some(_)     => none
+}
+
+fn Field.given(self, fixed: Settings) -> Field? {
+  Field { ..self, kind: try remaining(@kind, fixed.get(@name)) }
+}
+
+// Lists the names of the fields with the flags first, since a flag is what people name a state by.
+pub fn flags_first(fields: [Field]) -> List<Text> {
+  fields.sorted_by(field => field.kind is not :flag).map(field => field.name)
+}
+
+pub fn describe(name: Str, fields: [Field], layout: Layout) -> Description {
+  shared = fields
+    .filter(field => not layout.variants.any(cases => is_split(field, cases)))
+    .filter_map(field => field.given(layout.fixed))
+
+  var variants = List<Variant>()
+  for cases in layout.variants {
+    own_fields = fields.filter(field => is_split(field, cases))
+    wanted = if layout.variants.size == 1 { "state" } else { "{flags_first(own_fields)[0]}_state" }
+    type_name = name + naming.pascal_case(wanted)
+
+    variants.push(Variant {
+      name: naming.unused(wanted, flags_first(fields) + variants.map(other => other.name)),
+      type_name: naming.unused(type_name, variants.map(other => other.type_name)),
+      cases: describe_cases(own_fields, cases),
+    })
+  }
+
+  Description { name, shared, fixed: layout.fixed, variants }
+}
+
+fn is_split(field: Field, cases: [Settings]) -> Bool { cases.any(case => case.has(field.name)) }
+
+fn describe_cases(fields: [Field], cases: [Settings]) -> List<Case> {
+  names = naming.case_names(cases, flags_first(fields))
+  List.filled_by(cases.size, at => Case {
+    name: names[at],
+    fields: fields.filter_map(field => field.given(cases[at])),
+    fixed: cases[at],
+  })
+}

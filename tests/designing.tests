@@ -1,0 +1,74 @@
+import variants { Design, Field, flag, optional, required }
+import ./orders { order_design }
+
+test "an order has five cases, and shares the fields that no rule mentions" {
+  description = order_design().description
+  expect description.shared == [required("id", "Int"), optional("gift_note", "Text")]
+
+  [state] = description.variants else panic("expected one variant")
+  expect state.name == "state" and state.type_name == "OrderState"
+  expect state.cases.map(case => (case.name, case.fields)) == [
+    ("plain", []),
+    ("cancelled", [optional("reason", "Text")]),
+    ("paid", [required("receipt", "Text")]),
+    ("paid_cancelled", [required("receipt", "Text"), optional("reason", "Text")]),
+    (
+      "shipped",
+      [
+        required("receipt", "Text"),
+        required("tracking", "Text"),
+        optional("delivered_at", "Moment"),
+      ],
+    ),
+  ]
+}
+
+const fields: List<Field> = [
+  required("id", "Int"),
+  optional("x", "Text"),
+  optional("y", "Text"),
+  flag("a"),
+  flag("b"),
+]
+
+test "with no rules, or none that rule anything out, the fields stay as they are" {
+  rules: List<Text> = each([], ["a or not a"], ["if x then id"], ["at most 2 of (x, y)"])
+  description = Design.new("T", fields, rules).description
+  expect description.shared == fields and description.variants.is_empty()
+}
+
+test "a field that's the same in every record is factored out" {
+  description = Design.new("T", fields, ["x or a", "x or not a", "b and not y"]).description
+  expect description.shared == [required("id", "Int"), required("x", "Text"), flag("a")]
+  expect description.fixed == Map.of_pairs([("x", true), ("y", false), ("b", true)])
+  expect description.variants.is_empty()
+}
+
+test "rules that have nothing to do with each other get a variant each" {
+  design = Design.new("T", fields, ["y exactly when b and id", "x only when a and id"])
+  found = design.description.variants
+  expect found.map(variant => (variant.name, variant.type_name))
+    == [("a_state", "TAState"), ("b_state", "TBState")]
+  expect found[0].cases.map(case => case.fields) == [[], [optional("x", "Text")]]
+  expect found[1].cases.map(case => case.fields) == [[], [required("y", "Text")]]
+}
+
+test "a variant doesn't take a field's name" {
+  design = Design.new("T", fields + [required("state", "Text")], ["a or b"])
+  expect design.description.variants[0].name == "state_2"
+}
+
+fn refusal(rules: List<Text>, max_cases: Int? = none) -> Text {
+  _ = Design.new("T", fields, rules, max_cases) catch e { return "{e}" }
+  "accepted"
+}
+
+test refusal {
+  ["a", "b or z"]                                   => "there is no field named z, at 1:6 of the rule: b or z"
+  ["not id"]                                        => "no record can satisfy these rules: not id"
+  ["a", "x or y", "if a then b", "a or b", "not b"] => "no record can satisfy these rules: a; if a then b; not b"
+  ["exactly one of (a, b, x)"], 2                   => "a variant needs more cases than max_cases, which is 2"
+  ["exactly one of (a, b, x)"], 3                   => "accepted"
+}
+
+expect Design.new("T", [flag("a"), optional("a", "Text")], []) fails :repeated_field("a")
