@@ -5,6 +5,7 @@ pub module
 
 import ./src/descriptions
 import ./src/layouts
+import ./src/records { field_problems }
 import ./src/rules as ruling
 import ./src/splitting
 
@@ -13,6 +14,8 @@ pub type Field = descriptions.Field
 pub type Description = descriptions.Description
 pub type Variant = descriptions.Variant
 pub type Case = descriptions.Case
+pub type Record<V: Owned + Copy> = records.Record<V>
+pub type Problem = records.Problem
 
 // A field of the old record that's true or false.
 pub fn flag(name: Str) -> Field { Field { name, kind: :flag, type_name: "Bool" } }
@@ -44,7 +47,7 @@ DesignError is Shown {
 // The variants that replace an old record.
 pub type Design {
   pub readonly description: Description,
-  fields: List<Field>,
+  kinds: Map<Text, Kind>,
   rules: List<ruling.Rule>,
 }
 
@@ -52,13 +55,13 @@ pub type Design {
 // Some rules need a number of cases that doubles with each field, which `max_cases` guards against.
 pub fn Design.new(
   name: Str,
-  take fields: List<Field>,
+  fields: List<Field>,
   rules: List<Text>,
   max_cases: Int? = none,
 ) -> Design fails DesignError {
-  var seen = Set<Text>()
+  var kinds = Map<Text, Kind>()
   for field in fields {
-    if not seen.add(field.name) { fail :repeated_field(field.name) }
+    if kinds.put(field.name, field.kind) is not none { fail :repeated_field(field.name) }
   }
 
   parsed = ruling.parse_rules(rules, fields) catch e {
@@ -74,5 +77,33 @@ pub fn Design.new(
     fail :too_many_cases(e.max_cases)
   }
 
-  Design { description: descriptions.describe(name, fields, layout), fields, rules: parsed }
+  Design { description: descriptions.describe(name, fields, layout), kinds, rules: parsed }
+}
+
+// Returns all that's wrong with an old record, which is nothing if it's legal.
+pub fn Design.problems<V: Owned + Copy>(self, record: Record<V>) -> List<Problem> {
+  on = record.on()
+  broken = @rules.filter(rule => not rule.condition.holds(on))
+  field_problems(record.flags, record.values, @kinds, Map())
+    + broken.map(rule => Problem.broken_rule(rule.text))
+}
+
+// A record that fits no case. Its index is its position in the list that was checked, from 0.
+pub data Misfit { index: Size, problems: List<Problem> }
+
+Misfit is Shown {
+  fn text(self) -> Text { "record {@index} {listed(@problems)}" }
+}
+
+fn listed(problems: [Problem]) -> Text { problems.map(problem => "{problem}").join(", and ") }
+
+// Lists the records that fit no case, in order.
+pub fn Design.report<V: Owned + Copy>(self, existing: [Record<V>]) -> List<Misfit> {
+  var misfits = List<Misfit>()
+  for index, record in existing {
+    problems = @problems(record)
+    if not problems.is_empty() { misfits.push(Misfit { index, problems }) }
+  }
+
+  misfits
 }

@@ -1,5 +1,5 @@
 // The spec's example: a record with three flags and five optional fields.
-import variants { Design, flag, optional, required }
+import variants { Design, Record, flag, optional, required }
 
 pub fn order_design() -> Design {
   Design.new(
@@ -23,4 +23,15 @@ pub fn order_design() -> Design {
       "reason only when cancelled",
     ],
   )
+}
+
+// Gives each of these fields a value that differs from the others'.
+pub fn values_for(names: Str) -> Map<Text, Text> {
+  Map.of(names.words().list(), name => (name, "the {name}"))
+}
+
+pub fn flags_for(names: Str) -> Set<Text> { Set.of(names.words().map(name => "{name}")) }
+
+pub fn order(flags: Str, values: Str) -> Record<Text> {
+  Record { flags: flags_for(flags), values: values_for(values) }
 }
