@@ -3,9 +3,10 @@
 
 pub module
 
+import ./src/converting
 import ./src/descriptions
 import ./src/layouts
-import ./src/records { field_problems }
+import ./src/records { field_problems, listed }
 import ./src/rules as ruling
 import ./src/splitting
 
@@ -16,6 +17,8 @@ pub type Variant = descriptions.Variant
 pub type Case = descriptions.Case
 pub type Record<V: Owned + Copy> = records.Record<V>
 pub type Problem = records.Problem
+pub type Value<V: Owned + Copy> = converting.Value<V>
+pub type InvalidValue = converting.InvalidValue
 
 // A field of the old record that's true or false.
 pub fn flag(name: Str) -> Field { Field { name, kind: :flag, type_name: "Bool" } }
@@ -95,8 +98,6 @@ Misfit is Shown {
   fn text(self) -> Text { "record {@index} {listed(@problems)}" }
 }
 
-fn listed(problems: [Problem]) -> Text { problems.map(problem => "{problem}").join(", and ") }
-
 // Lists the records that fit no case, in order.
 pub fn Design.report<V: Owned + Copy>(self, existing: [Record<V>]) -> List<Misfit> {
   var misfits = List<Misfit>()
@@ -106,4 +107,23 @@ pub fn Design.report<V: Owned + Copy>(self, existing: [Record<V>]) -> List<Misfi
   }
 
   misfits
+}
+
+pub data IllegalRecord { problems: List<Problem> }
+
+IllegalRecord is Shown {
+  fn text(self) -> Text { "the record {listed(@problems)}" }
+}
+
+// Converts an old record to a value of the new type.
+pub fn Design.to_new<V: Owned + Copy>(self, record: Record<V>) -> Value<V> fails IllegalRecord {
+  problems = @problems(record)
+  if not problems.is_empty() { fail IllegalRecord { problems } }
+  converting.to_value(@description, record)
+}
+
+// Converts a value of the new type to an old record. It only fails if the value doesn't have the
+// cases and fields that the description gives it.
+pub fn Design.to_old<V: Owned + Copy>(self, value: Value<V>) -> Record<V> fails InvalidValue {
+  converting.to_record(@description, @kinds, value)
 }

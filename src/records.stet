@@ -25,6 +25,8 @@ Problem is Shown {
   }
 }
 
+pub fn listed(problems: [Problem]) -> Text { problems.map(problem => "{problem}").join(", and ") }
+
 // Returns the names of the fields that are on.
 pub fn Record.on(self) -> Set<Text> {
   var on = @flags
