@@ -74,3 +74,29 @@ fn describe_cases(fields: [Field], cases: [Settings]) -> List<Case> {
     fixed: cases[at],
   })
 }
+
+// Writes this as Stet's type declarations. The names are written as they were given, so those only
+// compile if they're valid names in Stet.
+pub fn Description.declarations(self) -> Text {
+  members = @shared.map(field => declared(field))
+    + @variants.map(variant => "{variant.name}: {variant.type_name}")
+  body = if members.is_empty() { "" } else { "\n" + members.map(line => "  {line},\n").join("") }
+
+  var text = "pub data {@name} \{{body}}\n"
+  for variant in @variants { text.add("\n" + declared_variant(variant)) }
+  text
+}
+
+fn declared_variant(variant: Variant) -> Text {
+  cases = variant.cases.map(case => "  | {declared_case(case)}\n")
+  "pub type {variant.type_name} =\n{cases.join("")}"
+}
+
+fn declared_case(case: Case) -> Text {
+  if case.fields.is_empty() { return case.name }
+  "{case.name}({case.fields.map(field => declared(field)).join(", ")})"
+}
+
+fn declared(field: Field) -> Text {
+  "{field.name}: {field.type_name}{if field.kind is :optional { "?" } else { "" }}"
+}

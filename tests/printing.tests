@@ -1,0 +1,52 @@
+import variants { Design, flag, optional }
+import ./orders { order_design }
+import ./printed/order { Order }
+
+const order_source: [u8] = embed "printed/order.stet"
+
+test "an order's declarations" {
+  expect order_design().description.declarations() == """
+    pub data Order \{
+      id: Int,
+      gift_note: Text?,
+      state: OrderState,
+    }
+
+    pub type OrderState =
+      | plain
+      | cancelled(reason: Text?)
+      | paid(receipt: Text)
+      | paid_cancelled(receipt: Text, reason: Text?)
+      | shipped(receipt: Text, tracking: Text, delivered_at: Moment?)
+
+    """
+}
+
+test "the declarations are Stet that compiles" {
+  // The formatter has put the file's record on one line, with no comma at its end.
+  declarations = order_design().description.declarations().replace(",\n}", " }")
+  expect declarations.words().list() == order_source.utf8_lossy().words().list()
+  expect Order { id: 1, gift_note: none, state: :paid("r1") }.state is :paid(_)
+}
+
+test "a flag that's still free is a Bool, and each variant is a field" {
+  fields = [flag("gift"), flag("wrapped"), optional("card", "Text"), optional("iban", "Text")]
+  design = Design.new("Sale", fields, ["exactly one of (card, iban)", "wrapped only when gift"])
+  expect design.description.declarations() == """
+    pub data Sale \{
+      gift_state: SaleGiftState,
+      card_state: SaleCardState,
+    }
+
+    pub type SaleGiftState =
+      | plain
+      | gift(wrapped: Bool)
+
+    pub type SaleCardState =
+      | card(card: Text)
+      | iban(iban: Text)
+
+    """
+}
+
+expect Design.new("Empty", [], []).description.declarations() == "pub data Empty \{}\n"
