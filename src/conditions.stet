@@ -8,8 +8,27 @@ pub type Condition =
   | field(name: Text, is_on: Bool)
   | at_least(needed: Int, parts: List<Condition>)
 
-// Says whether this is true of a record whose fields in `on` are on, and whose others are off.
+// Says whether a condition is true of a record whose fields in `on` are on, and whose others are
+// off.
+pub spec fn is_true(condition: Condition, on: Set<Text>) -> Bool {
+  match condition {
+    :constant(value) => value
+    :field(name, is_on) => on.has(name) == is_on
+    :at_least(needed, parts) => parts.count(part => is_true(part, on)) >= needed
+  }
+}
+
+pub spec fn mentions(condition: Condition, name: Text) -> Bool {
+  match condition {
+    :constant(_) => false
+    :field(own_name, _) => own_name == name
+    :at_least(_, parts) => any part in parts { mentions(part, name) }
+  }
+}
+
 pub fn Condition.holds(self, on: Set<Text>) -> Bool {
+  claim result == is_true(self, on)
+
   match self {
     :constant(value) => value
     :field(name, is_on) => on.has(name) == is_on
@@ -19,12 +38,18 @@ pub fn Condition.holds(self, on: Set<Text>) -> Bool {
 
 // Returns the names of the fields that this mentions, in the order that they first appear.
 pub fn Condition.names(self) -> Set<Text> {
+  claim every name: Text { result.has(name) == mentions(self, name) }
+
   var names = Set<Text>()
   @add_names(edit names)
   names
 }
 
 fn Condition.add_names(self, edit names: Set<Text>) {
+  claim every name: Text {
+    names.has(name) == ((old names).has(name) or mentions(self, name))
+  }
+
   match self {
     :constant(_) => {}
     :field(name, _) => names.add(name)
@@ -33,6 +58,8 @@ fn Condition.add_names(self, edit names: Set<Text>) {
 }
 
 pub fn Condition.negated(self) -> Condition {
+  claim every on: Set<Text> { is_true(result, on) != is_true(self, on) }
+
   match self {
     :constant(value) => :constant(not value)
     :field(name, is_on) => :field(name, not is_on)
@@ -44,6 +71,16 @@ pub fn Condition.negated(self) -> Condition {
 }
 
 pub fn at_least(needed: Int, take parts: List<Condition>) -> Condition {
+  claim every on: Set<Text> {
+    is_true(result, on) == ((old parts).count(part => is_true(part, on)) >= needed)
+  }
+
+  claim every name: Text {
+    if mentions(result, name) {
+      any part in old parts { mentions(part, name) }
+    }
+  }
+
   if needed <= 0 { return :constant(true) }
   if needed > parts.size { return :constant(false) }
   if parts.size == 1 { return parts.remove(0) }
@@ -51,21 +88,55 @@ pub fn at_least(needed: Int, take parts: List<Condition>) -> Condition {
 }
 
 pub fn at_most(allowed: Size, parts: [Condition]) -> Condition {
+  claim every on: Set<Text> {
+    is_true(result, on) == (parts.count(part => is_true(part, on)) <= allowed)
+  }
+
   at_least(parts.size - allowed, parts.map(part => part.negated()))
 }
 
 pub fn exactly(count: Size, parts: [Condition]) -> Condition {
+  claim every on: Set<Text> {
+    is_true(result, on) == (parts.count(part => is_true(part, on)) == count)
+  }
+
   all_of([at_least(count, parts), at_most(count, parts)])
 }
 
-pub fn all_of(take parts: List<Condition>) -> Condition { at_least(parts.size, parts) }
+pub fn all_of(take parts: List<Condition>) -> Condition {
+  claim every on: Set<Text> {
+    is_true(result, on) == every part in old parts { is_true(part, on) }
+  }
 
-pub fn any_of(take parts: List<Condition>) -> Condition { at_least(1, parts) }
+  claim every name: Text {
+    if mentions(result, name) {
+      any part in old parts { mentions(part, name) }
+    }
+  }
+
+  at_least(parts.size, parts)
+}
+
+pub fn any_of(take parts: List<Condition>) -> Condition {
+  claim every on: Set<Text> {
+    is_true(result, on) == any part in old parts { is_true(part, on) }
+  }
+
+  at_least(1, parts)
+}
 
 pub fn implies(premise: Condition, consequence: Condition) -> Condition {
+  claim every on: Set<Text> {
+    is_true(result, on) == (is_true(consequence, on) or not is_true(premise, on))
+  }
+
   any_of([premise.negated(), consequence])
 }
 
 pub fn equivalent(left: Condition, right: Condition) -> Condition {
+  claim every on: Set<Text> {
+    is_true(result, on) == (is_true(left, on) == is_true(right, on))
+  }
+
   all_of([implies(left, right), implies(right, left)])
 }
