@@ -1,5 +1,5 @@
 // Works out what's left of a condition once some of its fields are known.
-import ./conditions { Condition }
+import ./conditions { Condition, is_true, mentions }
 
 // Says of each of some fields whether it's on.
 pub type Settings = Map<Text, Bool>
@@ -7,17 +7,41 @@ pub type Settings = Map<Text, Bool>
 // A condition, as the fields that it plainly fixes and what it asks of the others.
 pub data Reduced { fixed: Settings, rest: Condition }
 
+pub spec fn agrees(settings: Settings, on: Set<Text>) -> Bool {
+  every name, is_on in settings { on.has(name) == is_on }
+}
+
 pub fn matches(settings: Settings, on: Set<Text>) -> Bool {
+  claim result == agrees(settings, on)
+
   settings.all((name, is_on) => on.has(name) == is_on)
 }
 
 pub fn merged(take settings: Settings, more: Settings) -> Settings {
+  claim every name: Text {
+    result.get(name) == if more.has(name) { more.get(name) } else { (old settings).get(name) }
+  }
+
+  claim if every name, _ in more { not (old settings).has(name) } {
+    every on: Set<Text> {
+      agrees(result, on) == (agrees(old settings, on) and agrees(more, on))
+    }
+  }
+
   for name, is_on in more { settings[name] = is_on }
   settings
 }
 
 // Fills in these settings. The result is either a constant or has no constants in it.
 pub fn given(condition: Condition, settings: Settings) -> Condition {
+  claim every on: Set<Text> {
+    if agrees(settings, on) { is_true(result, on) == is_true(condition, on) }
+  }
+
+  claim every name: Text {
+    if mentions(result, name) { mentions(condition, name) and not settings.has(name) }
+  }
+
   match condition {
     :constant(_) => condition
     :field(name, is_on) => {
@@ -26,7 +50,20 @@ pub fn given(condition: Condition, settings: Settings) -> Condition {
     }
     :at_least(needed, parts) => {
       var open = List<Condition>(), met = 0
-      for part in parts {
+      for at, part in parts {
+        invariant every on: Set<Text> {
+          if agrees(settings, on) {
+            met + open.count(each => is_true(each, on))
+              == parts[..at].count(each => is_true(each, on))
+          }
+        }
+
+        invariant every name: Text {
+          every each in open {
+            if mentions(each, name) { mentions(condition, name) and not settings.has(name) }
+          }
+        }
+
         simpler = given(part, settings)
         if simpler is :constant(value) { met += Int(value) } else { open.push(simpler) }
       }
@@ -37,6 +74,14 @@ pub fn given(condition: Condition, settings: Settings) -> Condition {
 }
 
 pub fn given_one(condition: Condition, name: Str, is_on: Bool) -> Condition {
+  claim every on: Set<Text> {
+    if on.has(name) == is_on { is_true(result, on) == is_true(condition, on) }
+  }
+
+  claim every other: Text {
+    if mentions(result, other) { mentions(condition, other) and other != name }
+  }
+
   var settings = Settings()
   settings[name] = is_on
   given(condition, settings)
@@ -44,18 +89,50 @@ pub fn given_one(condition: Condition, name: Str, is_on: Bool) -> Condition {
 
 // Takes a condition apart at each outer "and".
 pub fn requirements(condition: Condition) -> List<Condition> {
-  if condition is :at_least(needed, parts) and needed == parts.size {
-    parts.flat_map(part => requirements(part))
-  } else {
-    [condition]
+  claim every on: Set<Text> {
+    is_true(condition, on) == every part in result { is_true(part, on) }
   }
+
+  claim every name: Text {
+    every part in result {
+      if mentions(part, name) { mentions(condition, name) }
+    }
+  }
+
+  :at_least(needed, parts) = condition else return [condition]
+  if needed != parts.size { return [condition] }
+
+  var found = List<Condition>()
+  for at, part in parts {
+    invariant every on: Set<Text> {
+      (every each in parts[..at] { is_true(each, on) }) == every each in found { is_true(each, on) }
+    }
+
+    found.append(requirements(part))
+  }
+
+  found
+}
+
+pub spec fn reduces_to(condition: Condition, fixed: Settings, rest: Condition) -> Bool {
+  (every on: Set<Text> {
+    is_true(condition, on) == (agrees(fixed, on) and is_true(rest, on))
+  })
+    and (every name, _ in fixed { mentions(condition, name) and not mentions(rest, name) })
+    and every name: Text {
+      if mentions(rest, name) { mentions(condition, name) }
+    }
 }
 
 // Fills in each field that's a requirement by itself, until there are none. A field that's only
 // fixed by several requirements together stays in the rest.
 pub fn reduce(condition: Condition) -> Reduced {
+  claim reduces_to(condition, result.fixed, result.rest)
+
   var fixed = Settings(), rest = given(condition, fixed)
   loop {
+    invariant reduces_to(condition, fixed, rest)
+
     var found = Settings()
     add_required_fields(rest, edit found)
     if found.is_empty() { return Reduced { fixed, rest } }
@@ -67,6 +144,12 @@ pub fn reduce(condition: Condition) -> Reduced {
 
 // If a field is required both ways, either setting will do, since filling it in gives false.
 fn add_required_fields(condition: Condition, edit found: Settings) {
+  claim every on: Set<Text> {
+    if is_true(condition, on) and agrees(old found, on) { agrees(found, on) }
+  }
+
+  claim every name, _ in found { (old found).has(name) or mentions(condition, name) }
+
   match condition {
     :constant(_) => {}
     :field(name, is_on) => found[name] = is_on

@@ -1,13 +1,64 @@
 // Answers questions about a condition exactly, by searching for a record that satisfies it.
-import ./conditions { Condition, all_of }
-import ./simplifying { Settings, given_one, reduce, requirements }
+import ./conditions { Condition, all_of, is_true, mentions }
+import ./simplifying { Settings, agrees, given_one, reduce, requirements }
 
 type Group { names: Set<Text>, parts: List<Condition> }
+  claim every part in @parts {
+    every name: Text {
+      if mentions(part, name) { @names.has(name) }
+    }
+  }
+
+spec fn is_met(group: Group, on: Set<Text>) -> Bool {
+  every part in group.parts { is_true(part, on) }
+}
+
+spec fn are_apart(groups: [Group]) -> Bool {
+  every i, first in groups {
+    every j, second in groups {
+      every name in first.names { i == j or not second.names.has(name) }
+    }
+  }
+}
+
+// Says that no field is mentioned by two of these conditions.
+pub spec fn are_independent(groups: [Condition]) -> Bool {
+  every i, first in groups {
+    every j, second in groups {
+      every name: Text {
+        i == j or not (mentions(first, name) and mentions(second, name))
+      }
+    }
+  }
+}
 
 // Divides a condition into as many conditions as it can that share no field.
 pub fn independent_groups(condition: Condition) -> List<Condition> {
+  claim every on: Set<Text> {
+    is_true(condition, on) == every group in result { is_true(group, on) }
+  }
+
+  claim every group in result {
+    every name: Text {
+      if mentions(group, name) { mentions(condition, name) }
+    }
+  }
+
+  claim are_independent(result)
+
+  parts = requirements(condition)
   var groups = List<Group>()
-  for part in take requirements(condition) {
+  for at, part in parts {
+    invariant are_apart(groups)
+    invariant every group in groups {
+      every name in group.names { mentions(condition, name) }
+    }
+
+    invariant every on: Set<Text> {
+      (every each in parts[..at] { is_true(each, on) })
+        == every group in groups { is_met(group, on) }
+    }
+
     groups = with_group(groups, Group { names: part.names(), parts: [part] })
   }
 
@@ -16,8 +67,36 @@ pub fn independent_groups(condition: Condition) -> List<Condition> {
 
 // Adds a group, joining it with each of the others that it shares a field with.
 fn with_group(take groups: List<Group>, take added: Group) -> List<Group> {
+  proved require are_apart(groups)
+  claim are_apart(result)
+  claim every group in result {
+    every name in group.names {
+      (old added).names.has(name) or any earlier in old groups { earlier.names.has(name) }
+    }
+  }
+
+  claim every on: Set<Text> {
+    (every group in result { is_met(group, on) })
+      == (is_met(old added, on) and every group in old groups { is_met(group, on) })
+  }
+
   var apart = List<Group>(), joined = added
-  for group in take groups {
+  for at, group in take groups {
+    invariant are_apart(apart)
+    invariant every each in apart { (old groups)[..at].has(each) }
+    invariant every each in apart {
+      every name in each.names { not joined.names.has(name) }
+    }
+
+    invariant every name in joined.names {
+      (old added).names.has(name) or any earlier in (old groups)[..at] { earlier.names.has(name) }
+    }
+
+    invariant every on: Set<Text> {
+      (is_met(joined, on) and every each in apart { is_met(each, on) })
+        == (is_met(old added, on) and every each in (old groups)[..at] { is_met(each, on) })
+    }
+
     if joined.names.has_any(group.names) { joined = join(group, joined) } else { apart.push(group) }
   }
 
@@ -26,6 +105,14 @@ fn with_group(take groups: List<Group>, take added: Group) -> List<Group> {
 }
 
 fn join(take first: Group, take second: Group) -> Group {
+  claim every name: Text {
+    result.names.has(name) == ((old first).names.has(name) or (old second).names.has(name))
+  }
+
+  claim every on: Set<Text> {
+    is_met(result, on) == (is_met(old first, on) and is_met(old second, on))
+  }
+
   first.names.add_all(second.names)
   first.parts.append(second.parts)
   first
@@ -34,10 +121,18 @@ fn join(take first: Group, take second: Group) -> Group {
 // Says whether any record satisfies a condition. Each group is searched by itself, since a dead end
 // in one would otherwise be tried again for every combination of the others.
 pub fn is_possible(condition: Condition) -> Bool {
+  claim every on: Set<Text> {
+    if is_true(condition, on) { result }
+  }
+
   independent_groups(reduce(condition).rest).all(group => is_group_possible(group))
 }
 
 fn is_group_possible(group: Condition) -> Bool {
+  claim every on: Set<Text> {
+    if is_true(group, on) { result }
+  }
+
   if group is :constant(value) { return value }
 
   name = most_mentioned(group)
@@ -60,14 +155,24 @@ fn count_mentions(condition: Condition, edit counts: Map<Text, Int>) {
 
 // Says whether every record that satisfies the premise satisfies the consequence too.
 pub fn entails(premise: Condition, consequence: Condition) -> Bool {
+  claim every on: Set<Text> {
+    if result and is_true(premise, on) { is_true(consequence, on) }
+  }
+
   stated = requirements(premise)
   requirements(consequence).all(part => {
-    stated.has(part) or not is_possible(all_of([premise, part.negated()]))
+    stated.has(part) or not is_possible(all_of([copy premise, part.negated()]))
   })
 }
 
 // Returns the fields that are the same in every record that satisfies a condition.
 pub fn constant_fields(condition: Condition) -> Settings {
+  claim every on: Set<Text> {
+    if is_true(condition, on) { agrees(result, on) }
+  }
+
+  claim every name, _ in result { mentions(condition, name) }
+
   reduced = reduce(condition)
   var fixed = reduced.fixed
   for group in independent_groups(reduced.rest) {
