@@ -1,21 +1,80 @@
 // Decides which fields are fixed for every record, and which go together in a variant.
-import ./conditions { Condition }
-import ./simplifying { Settings, given }
-import ./solving { constant_fields, independent_groups }
-import ./splitting { SplitOptions, TooManyCases, split }
+import ./conditions { Condition, is_true, mentions }
+import ./simplifying { Settings, agrees, given }
+import ./solving { are_independent, constant_fields, independent_groups }
+import ./splitting { SplitOptions, TooManyCases, match_count, split, splits_on }
 
-// A record fits a layout if it matches what's fixed, and a case of each variant.
 pub data Layout { fixed: Settings, variants: List<List<Settings>> }
 
+pub spec fn fits(layout: Layout, on: Set<Text>) -> Bool {
+  agrees(layout.fixed, on) and every cases in layout.variants { match_count(cases, on) > 0 }
+}
+
+pub spec fn never_overlap(cases: [Settings]) -> Bool {
+  every on: Set<Text> { match_count(cases, on) <= 1 }
+}
+
+pub spec fn is_in_a_variant(layout: Layout, name: Text) -> Bool {
+  any cases in layout.variants { splits_on(cases, name) }
+}
+
+pub spec fn share_no_field(variants: [List<Settings>]) -> Bool {
+  every j, later in variants {
+    every i in 0..j {
+      every name: Text {
+        not (splits_on(variants[i], name) and splits_on(later, name))
+      }
+    }
+  }
+}
+
 pub fn lay_out(condition: Condition, options: SplitOptions) -> Layout fails TooManyCases {
+  claim if succeeds {
+    every on: Set<Text> { fits(result, on) == is_true(condition, on) }
+  }
+
+  claim if succeeds {
+    every cases in result.variants { never_overlap(cases) }
+  }
+
+  // A field is decided in at most one place, and only if the condition mentions it.
+  claim if succeeds { share_no_field(result.variants) }
+  claim if succeeds {
+    every name, _ in result.fixed { not is_in_a_variant(result, name) }
+  }
+
+  claim if succeeds {
+    every name: Text {
+      if result.fixed.has(name) or is_in_a_variant(result, name) { mentions(condition, name) }
+    }
+  }
+
   // These come out first, since two groups that only share a constant field are independent.
   fixed = constant_fields(condition)
 
   var groups = independent_groups(given(condition, fixed))
   groups.sort_by(group => first_position(group, options.preferred))
+  prove are_independent(groups)
 
   var variants = List<List<Settings>>()
-  for group in groups {
+  for at, group in groups {
+    invariant every on: Set<Text> {
+      (every cases in variants { match_count(cases, on) > 0 })
+        == every done in groups[..at] { is_true(done, on) }
+    }
+
+    invariant every cases in variants { never_overlap(cases) }
+
+    invariant every cases in variants {
+      every name: Text {
+        if splits_on(cases, name) {
+          any done in groups[..at] { mentions(done, name) }
+        }
+      }
+    }
+
+    invariant share_no_field(variants)
+
     cases = split(group, options)
     allows_anything = cases is [only] and only.is_empty()
     if not allows_anything { variants.push(simplest_first(cases)) }
@@ -30,6 +89,9 @@ fn first_position(group: Condition, preferred: [Text]) -> Int {
 }
 
 fn simplest_first(take cases: List<Settings>) -> List<Settings> {
+  claim every on: Set<Text> { match_count(result, on) == match_count(old cases, on) }
+  claim every name: Text { splits_on(result, name) == splits_on(old cases, name) }
+
   cases.sort_by(case => case.count((_, is_on) => is_on))
   cases
 }

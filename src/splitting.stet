@@ -1,6 +1,6 @@
 // Splits a condition into cases. A case fixes some fields, and leaves each of the others free.
-import ./conditions { Condition }
-import ./simplifying { Settings, given_one, merged, reduce }
+import ./conditions { Condition, is_true, mentions }
+import ./simplifying { Settings, agrees, given_one, merged, reduce }
 import ./solving { entails }
 
 pub data SplitOptions {
@@ -10,14 +10,34 @@ pub data SplitOptions {
 
 pub data TooManyCases { max_cases: Int }
 
-// Returns cases such that a record matches one if it satisfies the condition, and none otherwise.
+pub spec fn match_count(cases: [Settings], on: Set<Text>) -> Int {
+  cases.count(case => agrees(case, on))
+}
+
+pub spec fn splits_on(cases: [Settings], name: Text) -> Bool {
+  any case in cases { case.has(name) }
+}
+
+// A record matches one case if it satisfies the condition, and none otherwise. The cases only fix
+// fields that the condition mentions.
+pub spec fn is_split_of(cases: [Settings], condition: Condition) -> Bool {
+  (every on: Set<Text> { match_count(cases, on) == Int(is_true(condition, on)) })
+    and every name: Text {
+      if splits_on(cases, name) { mentions(condition, name) }
+    }
+}
+
 pub fn split(condition: Condition, options: SplitOptions) -> List<Settings> fails TooManyCases {
+  claim if succeeds { is_split_of(result, condition) }
+
   reduced = reduce(condition)
   split_on_best_field(reduced.rest, options).map(case => merged(case, reduced.fixed))
 }
 
 fn split_on_best_field(condition: Condition, options: SplitOptions) -> List<Settings>
     fails TooManyCases {
+  claim if succeeds { is_split_of(result, condition) }
+
   if condition is :constant(value) {
     return if value { [Settings()] } else { [] }
   }
@@ -43,9 +63,38 @@ fn combine(
   take on_cases: List<Settings>,
   take off_cases: List<Settings>,
 ) -> List<Settings> {
+  proved require not splits_on(on_cases, name) and not splits_on(off_cases, name)
+  claim every on: Set<Text> {
+    match_count(result, on)
+      == match_count(if on.has(name) { old on_cases } else { old off_cases }, on)
+  }
+
+  claim every other: Text {
+    if splits_on(result, other) {
+      other == name or splits_on(old on_cases, other) or splits_on(old off_cases, other)
+    }
+  }
+
   var cases = List<Settings>()
-  for case in take on_cases {
+  for at, case in take on_cases {
+    invariant every on: Set<Text> {
+      if on.has(name) {
+        match_count(cases, on) == match_count((old on_cases)[..at], on)
+      } else {
+        match_count(cases, on) + match_count(off_cases, on) == match_count(old off_cases, on)
+      }
+    }
+
+    invariant every other: Text {
+      if splits_on(off_cases, other) { splits_on(old off_cases, other) }
+    }
+
+    invariant every other: Text {
+      if splits_on(cases, other) { other == name or splits_on(old on_cases, other) }
+    }
+
     if off_cases.find(case) is some(twin) {
+      prove every on: Set<Text> { agrees(off_cases[twin], on) == agrees(case, on) }
       _ = off_cases.remove(twin)
       cases.push(case)
     } else {
@@ -53,17 +102,26 @@ fn combine(
     }
   }
 
-  for case in take off_cases { cases.push(with_setting(case, name, false)) }
-  cases
+  cases + off_cases.map(case => with_setting(case, name, false))
 }
 
 fn with_setting(take case: Settings, name: Str, is_on: Bool) -> Settings {
+  claim if not (old case).has(name) {
+    every on: Set<Text> {
+      agrees(result, on) == (agrees(old case, on) and on.has(name) == is_on)
+    }
+  }
+
+  claim every other, _ in result { other == name or (old case).has(other) }
+
   case[name] = is_on
   case
 }
 
 // Returns the field whose answer leaves the fewest combinations of the other fields open.
 fn most_informative(condition: Condition, preferred: [Text]) -> Text {
+  claim mentions(condition, result)
+
   names = condition.names()
   candidates = preferred.filter(name => names.has(name))
   candidates.min_by(name => left_open(condition, name)) else panic("a condition has known fields")
