@@ -4,10 +4,11 @@
 pub module
 
 import ./src/converting
-import ./src/descriptions
+import ./src/descriptions { case_count, decides }
 import ./src/layouts
 import ./src/records { field_problems, listed }
-import ./src/rules as ruling
+import ./src/rules as ruling { has_required, is_mentioned, obeys }
+import ./src/simplifying { agrees }
 import ./src/splitting
 
 pub type Kind = descriptions.Kind
@@ -53,6 +54,25 @@ pub type Design {
   kinds: Map<Text, Kind>,
   rules: List<ruling.Rule>,
 }
+  // A record obeys the rules exactly when it has what's fixed, and belongs to a case of each
+  // variant.
+  claim every on: Set<Text> {
+    if has_required(@kinds, on) {
+      obeys(@rules, on)
+        == (agrees(@description.fixed, on)
+          and every variant in @description.variants { case_count(variant.cases, on) == 1 })
+    }
+  }
+  // No record belongs to two cases of a variant.
+  claim every variant in @description.variants {
+    every on: Set<Text> { case_count(variant.cases, on) <= 1 }
+  }
+  // A field that no rule mentions never causes a split.
+  claim every variant in @description.variants {
+    every name: Text {
+      if decides(variant.cases, name) { is_mentioned(@rules, name) }
+    }
+  }
 
 // Works out the variants for a record with these fields. README.md has the language of the rules.
 // Some rules need a number of cases that doubles with each field, which `max_cases` guards against.
@@ -62,21 +82,34 @@ pub fn Design.new(
   rules: List<Text>,
   max_cases: Int? = none,
 ) -> Design fails DesignError {
+  claim if succeeds { result.rules.map(rule => rule.text) == rules }
+  claim if succeeds {
+    result.kinds.size == fields.size
+      and every field in fields { result.kinds.get(field.name) == field.kind }
+  }
+
+  // A field that no rule mentions is shared by all the cases, just as it was declared.
+  claim if succeeds {
+    every field in fields {
+      is_mentioned(result.rules, field.name) or result.description.shared.has(field)
+    }
+  }
+
   var kinds = Map<Text, Kind>()
   for field in fields {
     if kinds.put(field.name, field.kind) is not none { fail :repeated_field(field.name) }
   }
 
-  parsed = ruling.parse_rules(rules, fields) catch e {
+  parsed = ruling.parse_rules(rules, kinds) catch e {
     fail :bad_rule(e.text, e.error.line, e.error.column, e.error.message)
   }
 
-  if ruling.conflict(parsed, fields) is some(conflict) {
+  if ruling.conflict(parsed, kinds) is some(conflict) {
     fail :contradiction(conflict.map(rule => rule.text))
   }
 
   options = splitting.SplitOptions { preferred: descriptions.flags_first(fields), max_cases }
-  layout = layouts.lay_out(ruling.combined(parsed, fields), options) catch e {
+  layout = layouts.lay_out(ruling.combined(parsed, kinds), options) catch e {
     fail :too_many_cases(e.max_cases)
   }
 

@@ -26,6 +26,10 @@ pub spec fn mentions(condition: Condition, name: Text) -> Bool {
   }
 }
 
+pub spec fn any_mentions(parts: [Condition], name: Text) -> Bool {
+  any part in parts { mentions(part, name) }
+}
+
 pub fn Condition.holds(self, on: Set<Text>) -> Bool {
   claim result == is_true(self, on)
 
@@ -59,6 +63,9 @@ fn Condition.add_names(self, edit names: Set<Text>) {
 
 pub fn Condition.negated(self) -> Condition {
   claim every on: Set<Text> { is_true(result, on) != is_true(self, on) }
+  claim every name: Text {
+    if mentions(result, name) { mentions(self, name) }
+  }
 
   match self {
     :constant(value) => :constant(not value)
@@ -76,9 +83,7 @@ pub fn at_least(needed: Int, take parts: List<Condition>) -> Condition {
   }
 
   claim every name: Text {
-    if mentions(result, name) {
-      any part in old parts { mentions(part, name) }
-    }
+    if mentions(result, name) { any_mentions(old parts, name) }
   }
 
   if needed <= 0 { return :constant(true) }
@@ -92,12 +97,20 @@ pub fn at_most(allowed: Size, parts: [Condition]) -> Condition {
     is_true(result, on) == (parts.count(part => is_true(part, on)) <= allowed)
   }
 
+  claim every name: Text {
+    if mentions(result, name) { any_mentions(parts, name) }
+  }
+
   at_least(parts.size - allowed, parts.map(part => part.negated()))
 }
 
 pub fn exactly(count: Size, parts: [Condition]) -> Condition {
   claim every on: Set<Text> {
     is_true(result, on) == (parts.count(part => is_true(part, on)) == count)
+  }
+
+  claim every name: Text {
+    if mentions(result, name) { any_mentions(parts, name) }
   }
 
   all_of([at_least(count, parts), at_most(count, parts)])
@@ -109,9 +122,7 @@ pub fn all_of(take parts: List<Condition>) -> Condition {
   }
 
   claim every name: Text {
-    if mentions(result, name) {
-      any part in old parts { mentions(part, name) }
-    }
+    if mentions(result, name) { any_mentions(old parts, name) }
   }
 
   at_least(parts.size, parts)
@@ -122,6 +133,10 @@ pub fn any_of(take parts: List<Condition>) -> Condition {
     is_true(result, on) == any part in old parts { is_true(part, on) }
   }
 
+  claim every name: Text {
+    if mentions(result, name) { any_mentions(old parts, name) }
+  }
+
   at_least(1, parts)
 }
 
@@ -130,12 +145,20 @@ pub fn implies(premise: Condition, consequence: Condition) -> Condition {
     is_true(result, on) == (is_true(consequence, on) or not is_true(premise, on))
   }
 
+  claim every name: Text {
+    if mentions(result, name) { any_mentions([premise, consequence], name) }
+  }
+
   any_of([premise.negated(), consequence])
 }
 
 pub fn equivalent(left: Condition, right: Condition) -> Condition {
   claim every on: Set<Text> {
     is_true(result, on) == (is_true(left, on) == is_true(right, on))
+  }
+
+  claim every name: Text {
+    if mentions(result, name) { any_mentions([left, right], name) }
   }
 
   all_of([implies(left, right), implies(right, left)])

@@ -1,7 +1,8 @@
 // Describes the old record's fields, and the variants that replace them.
-import ./layouts { Layout }
+import ./layouts { Layout, is_in_a_variant }
 import ./naming
-import ./simplifying { Settings }
+import ./simplifying { Settings, agrees }
+import ./splitting { match_count, splits_on }
 
 pub type Kind = flag | optional | required
 
@@ -24,6 +25,27 @@ pub data Case {
   fixed: Settings,      // The old fields that this case turns on, or off.
 }
 
+// The number of these cases that a record belongs to.
+pub spec fn case_count(cases: [Case], on: Set<Text>) -> Int {
+  cases.count(case => agrees(case.fixed, on))
+}
+
+pub spec fn decides(cases: [Case], name: Text) -> Bool {
+  any case in cases { case.fixed.has(name) }
+}
+
+pub spec fn have_distinct_names(cases: [Case]) -> Bool {
+  every j, case in cases {
+    every i in 0..j { cases[i].name != case.name }
+  }
+}
+
+spec fn describes(cases: [Case], settings: [Settings]) -> Bool {
+  have_distinct_names(cases)
+    and (every on: Set<Text> { case_count(cases, on) == match_count(settings, on) })
+    and every name: Text { decides(cases, name) == splits_on(settings, name) }
+}
+
 // Returns what's left of a field that may be fixed. A fixed flag needn't be stored, an optional
 // field that's on is required, and one that's off is gone.
 pub table remaining(kind: Kind, setting: Bool?) -> Kind? {
@@ -44,6 +66,12 @@ pub fn flags_first(fields: [Field]) -> List<Text> {
 }
 
 pub fn describe(name: Str, fields: [Field], layout: Layout) -> Description {
+  claim identical(result.fixed, layout.fixed) and result.variants.size == layout.variants.size
+  claim every at, variant in result.variants { describes(variant.cases, layout.variants[at]) }
+  claim every field in fields {
+    layout.fixed.has(field.name) or is_in_a_variant(layout, field.name) or result.shared.has(field)
+  }
+
   shared = fields
     .filter(field => not layout.variants.any(cases => is_split(field, cases)))
     .filter_map(field => field.given(layout.fixed))
@@ -67,6 +95,8 @@ pub fn describe(name: Str, fields: [Field], layout: Layout) -> Description {
 fn is_split(field: Field, cases: [Settings]) -> Bool { cases.any(case => case.has(field.name)) }
 
 fn describe_cases(fields: [Field], cases: [Settings]) -> List<Case> {
+  claim describes(result, cases)
+
   names = naming.case_names(cases, flags_first(fields))
   List.filled_by(cases.size, at => Case {
     name: names[at],

@@ -5,6 +5,9 @@ import ./simplifying { Settings }
 // comes with another of them is left out, so "shipped" stands for "shipped, paid and tracked". Of
 // two fields that always come together, the name has the one that's earlier in `preferred`.
 pub fn case_names(cases: [Settings], preferred: [Text]) -> List<Text> {
+  claim result.size == cases.size
+  claim every j, name in result { not result[..j].has(name) }
+
   companions = companions_in(cases)
   var names = List<Text>()
   for case in cases {
@@ -34,6 +37,8 @@ fn companions_in(cases: [Settings]) -> Map<Text, Set<Text>> {
 
 // Returns the wanted name, with a number after it if it's taken.
 pub fn unused(wanted: Str, taken: [Text]) -> Text {
+  claim not taken.has(result)
+
   var name: Text = wanted, number = 1
   while taken.has(name) {
     number += 1

@@ -7,12 +7,20 @@
 //     term   = "not" term | "(" rule ")" | name
 //            | ("at least" | "at most" | "exactly") count "of" "(" rule {"," rule} ")"
 import scan { ParseError, Scanner }
-import ./conditions { Condition }
+import ./conditions { Condition, mentions }
 
 const word_bytes = ascii_set_where(c => c.is_letter() or c.is_digit() or c == '_')
 
+pub spec fn is_about(condition: Condition, fields: Set<Text>) -> Bool {
+  every name: Text {
+    if mentions(condition, name) { fields.has(name) }
+  }
+}
+
 // A name that isn't in `fields` is refused, or a typo would be a field that's never on.
 pub fn parse(text: Str, fields: Set<Text>) -> Condition fails ParseError {
+  claim if succeeds { is_about(result, fields) }
+
   var input = scan.new(text)
   condition = parse_rule(edit input, fields) catch TooDeep(_) {
     fail input.error("the rule is nested too deeply")
@@ -23,6 +31,8 @@ pub fn parse(text: Str, fields: Set<Text>) -> Condition fails ParseError {
 }
 
 fn parse_rule(edit input: Scanner, fields: Set<Text>) -> Condition {
+  claim if succeeds { is_about(result, fields) }
+
   if eat_phrase(edit input, "if") {
     premise = parse_either(edit input, fields)
     expect_word(edit input, "then")
@@ -40,12 +50,16 @@ fn parse_rule(edit input: Scanner, fields: Set<Text>) -> Condition {
 }
 
 fn parse_either(edit input: Scanner, fields: Set<Text>) -> Condition {
+  claim if succeeds { is_about(result, fields) }
+
   var parts: List<Condition> = [parse_both(edit input, fields)]
   while eat_phrase(edit input, "or") { parts.push(parse_both(edit input, fields)) }
   conditions.any_of(parts)
 }
 
 fn parse_both(edit input: Scanner, fields: Set<Text>) -> Condition {
+  claim if succeeds { is_about(result, fields) }
+
   var parts: List<Condition> = [parse_term(edit input, fields)]
   while eat_phrase(edit input, "and") { parts.push(parse_term(edit input, fields)) }
   conditions.all_of(parts)
@@ -53,6 +67,8 @@ fn parse_both(edit input: Scanner, fields: Set<Text>) -> Condition {
 
 fn parse_term(edit input: Scanner, fields: Set<Text>) -> Condition {
   max_depth 500  // This keeps the parser, and all that walks a condition, within the stack.
+
+  claim if succeeds { is_about(result, fields) }
 
   if eat_phrase(edit input, "not") { return parse_term(edit input, fields).negated() }
 
@@ -85,6 +101,10 @@ fn parse_count(edit input: Scanner) -> Size {
 }
 
 fn parse_list(edit input: Scanner, fields: Set<Text>) -> List<Condition> {
+  claim if succeeds {
+    every part in result { is_about(part, fields) }
+  }
+
   expect_word(edit input, "of")
   input.expect_token("(")
   var parts: List<Condition> = [parse_rule(edit input, fields)]
