@@ -6,7 +6,7 @@ pub module
 import ./src/converting
 import ./src/descriptions { case_count, decides }
 import ./src/layouts
-import ./src/records { field_problems, listed }
+import ./src/records { field_problems, is_well_formed, listed }
 import ./src/rules as ruling { has_required, is_mentioned, obeys }
 import ./src/simplifying { agrees }
 import ./src/splitting
@@ -118,6 +118,9 @@ pub fn Design.new(
 
 // Returns all that's wrong with an old record, which is nothing if it's legal.
 pub fn Design.problems<V: Owned + Copy>(self, record: Record<V>) -> List<Problem> {
+  claim result.is_empty()
+    == (is_well_formed(record.flags, record.values, @kinds) and obeys(@rules, record.on()))
+
   on = record.on()
   broken = @rules.filter(rule => not rule.condition.holds(on))
   field_problems(record.flags, record.values, @kinds, Map())
@@ -133,6 +136,15 @@ Misfit is Shown {
 
 // Lists the records that fit no case, in order.
 pub fn Design.report<V: Owned + Copy>(self, existing: [Record<V>]) -> List<Misfit> {
+  claim every index, record in existing {
+    result.count(misfit => misfit.index == index)
+      == if @problems(record).is_empty() { 0 } else { 1 }
+  }
+
+  claim every misfit in result {
+    misfit.index < existing.size and misfit.problems == @problems(existing[misfit.index])
+  }
+
   var misfits = List<Misfit>()
   for index, record in existing {
     problems = @problems(record)

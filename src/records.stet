@@ -29,9 +29,37 @@ pub fn listed(problems: [Problem]) -> Text { problems.map(problem => "{problem}"
 
 // Returns the names of the fields that are on.
 pub fn Record.on(self) -> Set<Text> {
+  claim every name: Text { result.has(name) == (@flags.has(name) or @values.has(name)) }
+
   var on = @flags
   for name, _ in @values { on.add(name) }
   on
+}
+
+// Says that each flag and value is for a field of that kind, and that no required one is missing.
+pub spec fn is_well_formed<V: Owned + Copy>(
+  flags: Set<Text>,
+  values: Map<Text, V>,
+  kinds: Map<Text, Kind>,
+) -> Bool {
+  (every name in flags { kinds.get(name) is some(:flag) })
+    and (every name, _ in values { kinds.get(name) is some(:optional) | some(:required) })
+    and every name, kind in kinds {
+      if kind is :required { values.has(name) }
+    }
+}
+
+// Says that no fixed flag is stored, and that each fixed optional field has a value just if it's
+// on.
+pub spec fn respects<V: Owned + Copy>(
+  flags: Set<Text>,
+  values: Map<Text, V>,
+  kinds: Map<Text, Kind>,
+  fixed: Settings,
+) -> Bool {
+  every name, is_on in fixed {
+    not flags.has(name) and if kinds.get(name) is some(:optional) { values.has(name) == is_on }
+  }
 }
 
 // Compares some flags and values with the fields that remain once `fixed` is known.
@@ -41,22 +69,17 @@ pub fn field_problems<V: Owned + Copy>(
   kinds: Map<Text, Kind>,
   fixed: Settings,
 ) -> List<Problem> {
-  var problems = List<Problem>()
-  for name in flags {
-    if kind_of(name, kinds, fixed) is not some(:flag) { problems.push(:unexpected_flag(name)) }
-  }
+  claim result.is_empty()
+    == (is_well_formed(flags, values, kinds) and respects(flags, values, kinds, fixed))
 
-  for name, _ in values {
-    if kind_of(name, kinds, fixed) is none | some(:flag) { problems.push(:unexpected_value(name)) }
-  }
+  stray_flags = flags.keys().filter(name => kind_of(name, kinds, fixed) is not some(:flag))
+  stray_values = values.keys().filter(name => kind_of(name, kinds, fixed) is none | some(:flag))
+  missing = kinds.keys()
+    .filter(name => kind_of(name, kinds, fixed) is some(:required) and not values.has(name))
 
-  for name, kind in kinds {
-    if remaining(kind, fixed.get(name)) is some(:required) and not values.has(name) {
-      problems.push(:missing_value(name))
-    }
-  }
-
-  problems
+  stray_flags.map(name => Problem.unexpected_flag(name))
+    + stray_values.map(name => Problem.unexpected_value(name))
+    + missing.map(name => Problem.missing_value(name))
 }
 
 fn kind_of(name: Str, kinds: Map<Text, Kind>, fixed: Settings) -> Kind? {
