@@ -3,7 +3,7 @@
 
 pub module
 
-import ./src/converting
+import ./src/converting { belongs_to_all, is_unambiguous, stands_for, suits }
 import ./src/descriptions { case_count, decides }
 import ./src/layouts
 import ./src/records { field_problems, is_well_formed, listed }
@@ -73,6 +73,7 @@ pub type Design {
       if decides(variant.cases, name) { is_mentioned(@rules, name) }
     }
   }
+  claim is_unambiguous(@description) and suits(@description, @kinds)
 
 // Works out the variants for a record with these fields. README.md has the language of the rules.
 // Some rules need a number of cases that doubles with each field, which `max_cases` guards against.
@@ -162,6 +163,9 @@ IllegalRecord is Shown {
 
 // Converts an old record to a value of the new type.
 pub fn Design.to_new<V: Owned + Copy>(self, record: Record<V>) -> Value<V> fails IllegalRecord {
+  claim succeeds == @problems(record).is_empty()
+  claim if succeeds { stands_for(@description, result, record, record.on()) }
+
   problems = @problems(record)
   if not problems.is_empty() { fail IllegalRecord { problems } }
   converting.to_value(@description, record)
@@ -170,5 +174,12 @@ pub fn Design.to_new<V: Owned + Copy>(self, record: Record<V>) -> Value<V> fails
 // Converts a value of the new type to an old record. It only fails if the value doesn't have the
 // cases and fields that the description gives it.
 pub fn Design.to_old<V: Owned + Copy>(self, value: Value<V>) -> Record<V> fails InvalidValue {
+  // Every value of the new type satisfies the original rules.
+  claim if succeeds {
+    is_well_formed(result.flags, result.values, @kinds) and obeys(@rules, result.on())
+  }
+
+  claim if succeeds { belongs_to_all(@description, value.cases, result.on()) }
+
   converting.to_record(@description, @kinds, value)
 }

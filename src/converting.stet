@@ -1,7 +1,7 @@
 // Converts between old records and values of the new type.
-import ./descriptions { Description, Kind, Variant }
-import ./records { Problem, Record, field_problems, listed }
-import ./simplifying { Settings, matches, merged }
+import ./descriptions { Description, Kind, Variant, case_count, decides, have_distinct_names }
+import ./records { Problem, Record, field_problems, is_well_formed, listed }
+import ./simplifying { Settings, agrees, matches, merged }
 
 // A value of the new type. The shared fields and those of its cases are kept together, by name.
 pub data Value<V: Owned + Copy> {
@@ -26,8 +26,72 @@ InvalidValue is Shown {
   }
 }
 
+// Says that a name picks out one case, and that each field is decided in at most one place.
+pub spec fn is_unambiguous(description: Description) -> Bool {
+  every at, variant in description.variants {
+    have_distinct_names(variant.cases) and every name: Text {
+      not (decides(variant.cases, name) and is_decided_before(description, at, name))
+    }
+  }
+}
+
+// Says that only flags and optional fields are decided.
+pub spec fn suits(description: Description, kinds: Map<Text, Kind>) -> Bool {
+  every name: Text {
+    if is_decided_before(description, description.variants.size, name) {
+      kinds.get(name) is some(:flag) | some(:optional)
+    }
+  }
+}
+
+spec fn is_decided_before(description: Description, at: Int, name: Text) -> Bool {
+  description.fixed.has(name)
+    or any i, variant in description.variants { i < at and decides(variant.cases, name) }
+}
+
+// Says that a record belongs to the case with this name.
+pub spec fn belongs_to(variant: Variant, name: Text, on: Set<Text>) -> Bool {
+  any case in variant.cases { case.name == name and agrees(case.fixed, on) }
+}
+
+pub spec fn belongs_to_all(description: Description, cases: [Text], on: Set<Text>) -> Bool {
+  agrees(description.fixed, on)
+    and cases.size == description.variants.size
+    and every at, variant in description.variants { belongs_to(variant, cases[at], on) }
+}
+
+spec fn is_fixed_by(variant: Variant, case_name: Text, name: Text) -> Bool {
+  any case in variant.cases { case.name == case_name and case.fixed.has(name) }
+}
+
+// Says that a field is fixed for every value, or by one of these first cases.
+spec fn is_fixed(description: Description, cases: [Text], name: Text) -> Bool {
+  description.fixed.has(name) or any at, variant in description.variants {
+    at < cases.size and is_fixed_by(variant, cases[at], name)
+  }
+}
+
+// Says that a value has a record's cases, its values, and those of its flags that aren't fixed.
+pub spec fn stands_for<V: Owned + Copy>(
+  description: Description,
+  value: Value<V>,
+  record: Record<V>,
+  on: Set<Text>,
+) -> Bool {
+  belongs_to_all(description, value.cases, on)
+    and identical(value.values, record.values)
+    and every name: Text {
+      on.has(name) == (record.flags.has(name) or record.values.has(name))
+        and value.flags.has(name)
+          == (record.flags.has(name) and not is_fixed(description, value.cases, name))
+    }
+}
+
 // The record has to be legal.
 pub fn to_value<V: Owned + Copy>(description: Description, record: Record<V>) -> Value<V> {
+  proved require is_unambiguous(description) and agrees(description.fixed, record.on())
+  claim stands_for(description, result, record, record.on())
+
   on = record.on()
   cases = description.variants.map(variant => matching_case(variant, on))
   fixed = fixed_by(description, cases) catch _ { panic("the cases come from the description") }
@@ -35,6 +99,8 @@ pub fn to_value<V: Owned + Copy>(description: Description, record: Record<V>) ->
 }
 
 fn matching_case(variant: Variant, on: Set<Text>) -> Text {
+  claim belongs_to(variant, result, on)
+
   variant.cases.first_where(case => matches(case.fixed, on))?.name
     else panic("a legal record has a case")
 }
@@ -45,25 +111,67 @@ pub fn to_record<V: Owned + Copy>(
   kinds: Map<Text, Kind>,
   value: Value<V>,
 ) -> Record<V> fails InvalidValue {
+  proved require is_unambiguous(description) and suits(description, kinds)
+  claim if succeeds {
+    is_well_formed(result.flags, result.values, kinds)
+      and belongs_to_all(description, value.cases, result.on())
+  }
+
+  claim every record: Record<V> {
+    every on: Set<Text> {
+      if is_well_formed(record.flags, record.values, kinds)
+          and stands_for(description, value, record, on) {
+        succeeds and result.flags == record.flags and identical(result.values, record.values)
+      }
+    }
+  }
+
   fixed = fixed_by(description, value.cases)
+  prove every name, _ in fixed { kinds.get(name) is some(:flag) | some(:optional) }
   problems = field_problems(value.flags, value.values, kinds, fixed)
   if not problems.is_empty() { fail :wrong_fields(problems) }
 
-  var flags = value.flags
-  for name, is_on in fixed {
-    if is_on and kinds.get(name) is some(:flag) { flags.add(name) }
+  record = Record { flags: value.flags.union(set_flags(kinds, fixed)), values: value.values }
+  prove agrees(fixed, record.on())
+  record
+}
+
+fn set_flags(kinds: Map<Text, Kind>, fixed: Settings) -> Set<Text> {
+  claim every name: Text {
+    result.has(name) == (fixed.get(name) is some(true) and kinds.get(name) is some(:flag))
   }
 
-  Record { flags, values: value.values }
+  Set.of(fixed.keys().filter(name => fixed[name] and kinds.get(name) is some(:flag)))
 }
 
 // Returns all the fields that are fixed in a value with these cases.
 fn fixed_by(description: Description, cases: [Text]) -> Settings fails InvalidValue {
+  proved require is_unambiguous(description)
+  claim every on: Set<Text> {
+    belongs_to_all(description, cases, on) == (succeeds and agrees(result, on))
+  }
+
+  claim if succeeds {
+    every name, _ in result { is_decided_before(description, cases.size, name) }
+  }
+
+  claim if succeeds {
+    every name: Text { result.has(name) == is_fixed(description, cases, name) }
+  }
+
   expected = description.variants.size
   if cases.size != expected { fail :wrong_case_count(expected, cases.size) }
 
   var fixed = description.fixed
   for at, variant in description.variants {
+    invariant every name, _ in fixed { is_decided_before(description, at, name) }
+    invariant every name: Text { fixed.has(name) == is_fixed(description, cases[..at], name) }
+    invariant every on: Set<Text> {
+      agrees(fixed, on)
+        == (agrees(description.fixed, on)
+          and every i in 0..at { belongs_to(description.variants[i], cases[i], on) })
+    }
+
     case = variant.cases.first_where(each => each.name == cases[at])
       else fail :unknown_case(variant.name, cases[at])
     fixed = merged(fixed, case.fixed)
