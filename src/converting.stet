@@ -90,6 +90,11 @@ pub spec fn stands_for<V: Owned + Copy>(
 // The record has to be legal.
 pub fn to_value<V: Owned + Copy>(description: Description, record: Record<V>) -> Value<V> {
   proved require is_unambiguous(description) and agrees(description.fixed, record.on())
+  proved require every variant in description.variants {
+    case_count(variant.cases, record.on()) > 0
+  }
+
+  claim never panics
   claim stands_for(description, result, record, record.on())
 
   on = record.on()
@@ -112,6 +117,7 @@ pub fn to_record<V: Owned + Copy>(
   value: Value<V>,
 ) -> Record<V> fails InvalidValue {
   proved require is_unambiguous(description) and suits(description, kinds)
+  claim never panics
   claim if succeeds {
     is_well_formed(result.flags, result.values, kinds)
       and belongs_to_all(description, value.cases, result.on())

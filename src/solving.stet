@@ -120,6 +120,7 @@ fn join(take first: Group, take second: Group) -> Group {
 
 // Says whether any record satisfies a condition. Each group is searched by itself, since a dead end
 // in one would otherwise be tried again for every combination of the others.
+// allow(may-not-terminate): each level fills in a field, so there are no more levels than fields
 pub fn is_possible(condition: Condition) -> Bool {
   claim every on: Set<Text> {
     if is_true(condition, on) { result }

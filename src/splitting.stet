@@ -27,6 +27,7 @@ pub spec fn is_split_of(cases: [Settings], condition: Condition) -> Bool {
     }
 }
 
+// allow(may-not-terminate): each level fills in a field, so there are no more levels than fields
 pub fn split(condition: Condition, options: SplitOptions) -> List<Settings> fails TooManyCases {
   claim if succeeds { is_split_of(result, condition) }
 
