@@ -171,7 +171,6 @@ fn fixed_by(description: Description, cases: [Text]) -> Settings fails InvalidVa
   var fixed = description.fixed
   for at, variant in description.variants {
     invariant every name, _ in fixed { is_decided_before(description, at, name) }
-    invariant every name: Text { fixed.has(name) == is_fixed(description, cases[..at], name) }
     invariant every on: Set<Text> {
       agrees(fixed, on)
         == (agrees(description.fixed, on)

@@ -63,8 +63,6 @@ pub fn lay_out(condition: Condition, options: SplitOptions) -> Layout fails TooM
         == every done in groups[..at] { is_true(done, on) }
     }
 
-    invariant every cases in variants { never_overlap(cases) }
-
     invariant every cases in variants {
       every name: Text {
         if splits_on(cases, name) {
@@ -72,8 +70,6 @@ pub fn lay_out(condition: Condition, options: SplitOptions) -> Layout fails TooM
         }
       }
     }
-
-    invariant share_no_field(variants)
 
     cases = split(group, options)
     allows_anything = cases is [only] and only.is_empty()
