@@ -1,4 +1,125 @@
 # variants
 
 Turns a record full of flags and optional fields, plus rules about their combinations, into variants
-that can express only the legal states.
+that can express only the legal states. You get a description of the new type, converters both ways,
+and a report of the existing records that fit no case.
+
+Add it to a Stet program with `stet add PATH/TO/THIS/FOLDER local/variants`, and then:
+
+```stet
+import local/variants { Design, Record, flag, optional, required }
+
+fn main() {
+  fields = [
+    required("id", "Text"),
+    flag("paid"),
+    flag("shipped"),
+    optional("receipt", "Text"),
+    optional("tracking", "Text"),
+    optional("gift_note", "Text"),
+  ]
+
+  design = Design.new("Order", fields, [
+    "receipt exactly when paid",
+    "tracking exactly when shipped",
+    "if shipped then paid",
+  ])
+
+  Console.print(design.description.declarations())
+
+  var order = Record<Text> {}
+  order.values["id"] = "A-1"
+  order.flags.add("paid")
+  for misfit in design.report([order]) { Console.print("{misfit}") }
+
+  order.values["receipt"] = "R-7"
+  value = design.to_new(order)
+  Console.print("it's now {value.cases[0]}, and converts back: {design.to_old(value) == order}")
+}
+```
+
+That prints:
+
+```text
+pub data Order {
+  id: Text,
+  gift_note: Text?,
+  state: OrderState,
+}
+
+pub type OrderState =
+  | plain
+  | paid(receipt: Text)
+  | shipped(receipt: Text, tracking: Text)
+
+record 0 breaks "receipt exactly when paid"
+it's now paid, and converts back: true
+```
+
+demo/main.stet is a longer program, which starts from a record type of its own.
+
+## Rules
+
+A field's name means that the flag is set, or that the field has a value. Put a name in single or
+double quotes if it's a word such as `not`, or has more than ASCII letters, digits and `_`.
+
+| Write | For |
+|-|-|
+| `not a`, `a and b`, `a or b` | The usual logic. `not` binds tightest, and then `and`. |
+| `if a then b`, `a only when b` | The same rule, in two wordings. |
+| `a exactly when b` | Both or neither. |
+| `exactly one of (a, b, c)` | A count. There's also `at least` and `at most`, with any number. |
+
+Each `a` can be a whole condition, as in `if shipped then paid and not cancelled`. One `if` or `when`
+inside another needs parentheses. Nesting is limited to 500 levels.
+
+## Calls
+
+| Call | What it does |
+|-|-|
+| `Design.new(name, fields, rules)` | Works out the variants. It fails for a repeated field, a rule that it can't read, or rules that no record satisfies, and then names those that conflict. |
+| `design.description` | The `shared` fields and the `variants`, as data. Each case has its `name`, the `fields` that it holds, and the old fields that it has `fixed` as on or off. |
+| `design.description.declarations()` | The same, as Stet's type declarations. They compile if your names are valid there. |
+| `design.to_new(record)` | Converts an old record, or fails with all that's wrong with it. |
+| `design.to_old(value)` | Converts a value back. It fails if the value doesn't have its cases' fields. |
+| `design.report(records)` | Lists each record that fits no case, with its position and problems. |
+| `design.problems(record)` | The same for one record, for when they don't all fit in memory. |
+
+A `Record<V>` has the names of the `flags` that are set, and the other fields' `values`. V is any
+type of yours, and the package never looks inside it. A `Value<V>` also names its `cases`, one for
+each variant, and only has the flags that those leave free. A field that you didn't declare is a
+problem, and is never dropped.
+
+## How it splits
+
+- A field that no rule restricts, or that's the same in every legal record, is factored out.
+- Groups of rules that share no other field get a variant each, so their cases don't multiply.
+- A group is split on the field whose answer leaves the least open, and so on down. A field that's
+  still free in a case stays a Bool or an optional there.
+
+Designing takes milliseconds for dozens of fields, and about a second if 200 all depend on each other.
+A million small records are checked, or converted both ways, in under a second. But some rules need
+a number of cases that doubles with each field. Pass `max_cases: 100` to `Design.new` to have it fail
+when a variant needs more. That doesn't bound time or memory for rules that are made to be hard, such
+as dozens of nested `exactly when`s, so run a stranger's rules under limits of your own.
+
+## What's proved
+
+For any fields and any rules, once the rules have been read from their text:
+
+- Every legal record belongs to exactly one case of each variant.
+- `to_new` accepts exactly the legal records, and `to_old` gives each of them back unchanged.
+- Whatever `to_old` returns satisfies the rules, though it never looks at them.
+- A field that no rule mentions never causes a split, and is shared just as it was declared.
+- The report lists each illegal record once, and no other.
+
+The converters are generic, and their proofs are checked for values of Text and of the demo's type.
+The proofs cover calls that return, and it isn't proved that `Design.new` does.
+
+These are only tested, many by trying every record and value of random designs against a plain model:
+
+- Reading a rule's text, and refusing only the designs that should be refused.
+- The `fields` that each case lists, the other `shared` fields, and the printed declarations. So it's
+  tested that `to_old` accepts every value that those describe, and that it converts forward again.
+- The choice of splits, that none is on a field that makes no difference, and how cases are named.
+- Which problems a report gives for a record.
