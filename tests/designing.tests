@@ -72,3 +72,10 @@ test refusal {
 }
 
 expect Design.new("T", [flag("a"), optional("a", "Text")], []) fails :repeated_field("a")
+
+test "a rule that's nested as deeply as it may be is designed" {
+  rule = "a and (b or (".repeat(249) + "(x)" + "))".repeat(249)
+  expect Design.new("T", fields, [rule]).description
+    == Design.new("T", fields, ["a and (b or x)"]).description
+  expect refusal(["({rule})"]).starts_with("the rule is nested too deeply")
+}
