@@ -26,3 +26,7 @@
   their first flags, and those with no flag come last.
 - A name that would clash gets `_2`, `_3` and so on.
 - A rule may mention a required field, which is always on.
+- A flag that a record doesn't list is false. A flag's name among its values, or the reverse, is a
+  problem in the report.
+- A case that turns no field on is called `plain`. A lone variant is the field `state`, and each of
+  several is named after its first flag, or else its first field, as in `gift_state`.

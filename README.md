@@ -98,7 +98,7 @@ problem, and is never dropped.
   still free in a case stays a Bool or an optional there.
 
 Designing takes milliseconds for dozens of fields, and about a second if 200 all depend on each other.
-A million small records are checked, or converted both ways, in under a second. But some rules need
+A million small records are checked, or converted both ways, in about a second. But some rules need
 a number of cases that doubles with each field. Pass `max_cases: 100` to `Design.new` to have it fail
 when a variant needs more. That doesn't bound time or memory for rules that are made to be hard, such
 as dozens of nested `exactly when`s, so run a stranger's rules under limits of your own.
