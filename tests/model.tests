@@ -1,7 +1,7 @@
 // Checks the spec's promises on random designs, by trying every record and every value. The rules
 // are judged by a plain model here, which shares nothing with the package's parser or conditions.
 import random
-import variants { Description, Design, Field, Record, Value, flag, optional, required }
+import variants { Case, Description, Design, Field, Record, Value, flag, optional, required }
 
 type Rule =
   | on(Text)
@@ -94,6 +94,41 @@ fn every_value(description: Description) -> List<Value<Text>> {
   })
 }
 
+fn brings(legal: [Record<Text>], first: Str, second: Str) -> Bool {
+  legal.all(record => Rule.if_then(:on(first), :on(second)).is_true(record))
+}
+
+// The name that README.md gives a case, worked out from the legal records.
+fn model_name(case: Case, fields: [Field], legal: [Record<Text>]) -> Text {
+  flags = fields.filter(field => field.kind is :flag)
+  others = fields.filter(field => field.kind is not :flag)
+  on = (flags + others).map(field => field.name).filter(name => case.fixed.get(name) == true)
+  if on.is_empty() { return "plain" }
+
+  var kept = List<Text>()
+  for name in on {
+    bringers = on.filter(other => brings(legal, other, name))
+    if bringers.all(other => brings(legal, name, other)) and bringers[0] == name { kept.push(name) }
+  }
+
+  kept.join("_")
+}
+
+fn check_name(case: Case, fields: [Field], legal: [Record<Text>]) {
+  // No field here has a `_` in its own name.
+  words = case.name.split('_').filter(word => word != "plain")
+
+  // The name hides nothing that the case turns on, and suggests nothing that it turns off.
+  for name, is_on in case.fixed { expect is_on == words.any(word => brings(legal, word, name)) }
+
+  // No word is needless.
+  for word in words {
+    expect not words.any(other => other != word and brings(legal, other, word))
+  }
+
+  expect case.name == model_name(case, fields, legal)
+}
+
 fn check_design(fields: List<Field>, rules: [Rule]) {
   texts = rules.map(rule => rule.written())
   records = every_record(fields)
@@ -126,6 +161,10 @@ fn check_design(fields: List<Field>, rules: [Rule]) {
     is_mentioned = texts.any(text => text.contains(field.name))
     expect is_mentioned or design.description.shared.has(field)
   }
+
+  for variant in design.description.variants {
+    for case in variant.cases { check_name(case, fields, legal) }
+  }
 }
 
 test "a design keeps the spec's promises" (seed: u64) {
@@ -133,5 +172,18 @@ test "a design keeps the spec's promises" (seed: u64) {
   for _ in 0..5 {
     fields = List.filled_by(1 + rng.below(8), at => random_field(edit rng, "f{at}"))
     check_design(fields, List.filled_by(rng.below(6), _ => random_rule(edit rng, fields, 2)))
+  }
+}
+
+// Random rules seldom make long chains or cycles of fields that bring each other.
+test "so does one whose fields mostly need each other" (seed: u64) {
+  var rng = random.new(seed)
+  for _ in 0..5 {
+    fields = List.filled_by(2 + rng.below(6), at => random_field(edit rng, "f{at}"))
+    needs = List.filled_by(1 + rng.below(8), _ => {
+      Rule.if_then(random_rule(edit rng, fields, 0), random_rule(edit rng, fields, 0))
+    })
+
+    check_design(fields, needs + [random_rule(edit rng, fields, 2)])
   }
 }
