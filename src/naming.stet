@@ -43,10 +43,11 @@ pub fn case_names(cases: [Settings], preferred: [Text]) -> List<Text> {
   claim result.size == cases.size
   claim every j, name in result { not result[..j].has(name) }
 
-  companions = companions_in(cases)
+  turned_on = preferred.filter(name => cases.any(case => case.get(name) == true))
+  companions = companions_in(cases, turned_on)
   var names = List<Text>()
   for case in cases {
-    on = preferred.filter(name => case.get(name) == true)
+    on = turned_on.filter(name => case.get(name) == true)
     words = name_words(on, companions, proof_only(cases))
     names.push(unused(if words.is_empty() { "plain" } else { words.join("_") }, names))
   }
@@ -90,12 +91,23 @@ fn name_words(
   words
 }
 
-// Returns, for each field, those that are on in all of the cases that turn it on.
-fn companions_in(cases: [Settings]) -> Map<Text, Set<Text>> {
+// Returns, for each field, those that it brings.
+fn companions_in(cases: [Settings], fields: [Text]) -> Map<Text, Set<Text>> {
+  claim are_companions(result, cases, fields)
+
   var companions = Map<Text, Set<Text>>()
-  for case in cases {
-    on = Set.of(case.filter((_, is_on) => is_on).keys())
-    for name in on { companions.get_or_insert_by(name, () => on).retain_all(on) }
+  for name in fields {
+    var brought = Set.of(fields)
+    for at, case in cases {
+      invariant every other in fields { brought.has(other) == brings(cases[..at], name, other) }
+
+      // A case that leaves the field free has records with it on, too.
+      if case.get(name) != false {
+        brought.retain(other => other == name or case.get(other) == true)
+      }
+    }
+
+    companions[name] = brought
   }
 
   companions

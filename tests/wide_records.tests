@@ -28,6 +28,16 @@ test "40 options that depend on one flag stay options" {
   expect state.cases.map(case => case.fields.size) == [0, 40]
 }
 
+test "each case of 40 stages is named after the last stage that it turns on" {
+  rules = List.filled_by(39, i => "if f{i + 1} then f{i}")
+  [state] = Design.new("Pipeline", flags_and_details(40), rules).description.variants
+    else panic("expected one variant")
+  for case in state.cases {
+    reached = case.fixed.count((_, is_on) => is_on)
+    expect case.name == if reached == 0 { "plain" } else { "f{reached - 1}" }
+  }
+}
+
 test "the limit stops a split that would need a billion cases" {
   rules = detail_rules(31) + List.filled_by(30, i => "f{i + 1} only when f0")
   expect Design.new("Tangle", flags_and_details(31), rules, max_cases: 100) fails :too_many_cases(
