@@ -18,15 +18,18 @@
 3. Every value of the new description satisfies the original rules.
 4. A field that no rule mentions never causes a split.
 5. The report lists every record that fits no case, and no other.
+6. A case's name hides nothing: each field that the case turns on is in its name, or is brought by a
+   field that is. README.md says what "brings" means.
+7. No field in a name is brought by another field in that name.
 
 ## Other rules
 - Of two equally informative fields, a flag is split on before an optional field, and then the one
   that was declared first.
 - A variant's cases are in order of how many fields they turn on. The variants are in the order of
   their first flags, and those with no flag come last.
-- A name that would clash gets `_2`, `_3` and so on.
+- A variant's name, or its type's, that would clash gets `_2`, `_3` and so on.
 - A rule may mention a required field, which is always on.
 - A flag that a record doesn't list is false. A flag's name among its values, or the reverse, is a
   problem in the report.
-- A case that turns no field on is called `plain`. A lone variant is the field `state`, and each of
-  several is named after its first flag, or else its first field, as in `gift_state`.
+- A lone variant is the field `state`, and each of several is named after its first flag, or else its
+  first field, as in `gift_state`.

@@ -103,6 +103,20 @@ a number of cases that doubles with each field. Pass `max_cases: 100` to `Design
 when a variant needs more. That doesn't bound time or memory for rules that are made to be hard, such
 as dozens of nested `exactly when`s, so run a stranger's rules under limits of your own.
 
+## How a case gets its name
+
+One field *brings* another if every legal record that has the first on has the second on too.
+
+- Start from the fields that the case turns on, flags first, and otherwise in the order that they
+  were declared. That doesn't include a field that it leaves free, or one that's factored out.
+- Leave a field out just when another of those brings it. But where fields bring each other, and
+  none of the case's other fields brings them, the first of them stays.
+- Join what's left with `_`, as in `paid_cancelled`. A case that turns nothing on is `plain`.
+- A name that would clash with an earlier case's gets `_2`, `_3` and so on.
+
+The example's last case turns on paid, shipped, receipt and tracking. It's called `shipped`, since
+shipped brings the other three. Only tracking brings shipped, and that comes later.
+
 ## What's proved
 
 For any fields and any rules, once the rules have been read from their text:
@@ -112,6 +126,8 @@ For any fields and any rules, once the rules have been read from their text:
 - Whatever `to_old` returns satisfies the rules, though it never looks at them.
 - A field that no rule mentions never causes a split, and is shared just as it was declared.
 - The report lists each illegal record once, and no other.
+- Of the fields that a case's name starts from, each is kept or is brought by one that's kept, and no
+  kept field brings another. The proof judges "brings" by the records that fit the variant's cases.
 
 The converters are generic, and their proofs are checked for values of Text and of the demo's type.
 The proofs cover calls that return, and it isn't proved that `Design.new` does.
@@ -121,5 +137,7 @@ These are only tested, many by trying every record and value of random designs a
 - Reading a rule's text, and refusing only the designs that should be refused.
 - The `fields` that each case lists, the other `shared` fields, and the printed declarations. So it's
   tested that `to_old` accepts every value that those describe, and that it converts forward again.
-- The choice of splits, that none is on a field that makes no difference, and how cases are named.
+- The choice of splits, and that none is on a field that makes no difference.
+- The rest of naming: listing the fields that a name starts from, keeping the first of those that
+  bring each other, joining and numbering, and that the legal records give the same "brings".
 - Which problems a report gives for a record.
