@@ -1,58 +1,8 @@
 // Checks the spec's promises on random designs, by trying every record and every value. The rules
-// are judged by a plain model here, which shares nothing with the package's parser or conditions.
+// are judged by the plain model in model_rules.tests.
 import random
 import variants { Case, Description, Design, Field, Record, Value, flag, optional, required }
-
-type Rule =
-  | on(Text)
-  | opposite(Rule)
-  | both(Rule, Rule)
-  | either(Rule, Rule)
-  | if_then(Rule, Rule)
-  | same(Rule, Rule)
-  | at_most(Int, List<Rule>)
-  | exactly(Int, List<Rule>)
-
-fn Rule.is_true(self, record: Record<Text>) -> Bool {
-  match self {
-    :on(name) => record.flags.has(name) or record.values.has(name)
-    :opposite(a) => not a.is_true(record)
-    :both(a, b) => a.is_true(record) and b.is_true(record)
-    :either(a, b) => a.is_true(record) or b.is_true(record)
-    :if_then(a, b) => not a.is_true(record) or b.is_true(record)
-    :same(a, b) => a.is_true(record) == b.is_true(record)
-    :at_most(n, parts) => parts.count(part => part.is_true(record)) <= n
-    :exactly(n, parts) => parts.count(part => part.is_true(record)) == n
-  }
-}
-
-fn Rule.written(self) -> Text {
-  match self {
-    :on(name) => name
-    :opposite(a) => "not {a.written()}"
-    :both(a, b) => "({a.written()} and {b.written()})"
-    :either(a, b) => "({a.written()} or {b.written()})"
-    :if_then(a, b) => "(if {a.written()} then {b.written()})"
-    :same(a, b) => "({a.written()} exactly when {b.written()})"
-    :at_most(n, parts) => "at most {n} of ({parts.map(part => part.written()).join(", ")})"
-    :exactly(n, parts) => "exactly {n} of ({parts.map(part => part.written()).join(", ")})"
-  }
-}
-
-fn random_rule(edit rng: random.Rng, fields: [Field], depth: Int) -> Rule {
-  if depth == 0 { return :on(fields[rng.below(fields.size)].name) }
-
-  parts = List.filled_by(3, _ => random_rule(edit rng, fields, rng.below(depth)))
-  match rng.below(9) {
-    0 => :opposite(parts[0])
-    1 => :both(parts[0], parts[1])
-    2 => :either(parts[0], parts[1])
-    3 => :at_most(1 + rng.below(2), parts)
-    4 => :exactly(1 + rng.below(2), parts)
-    5 => :same(parts[0], parts[1])
-    else => :if_then(parts[0], parts[1])
-  }
-}
+import ./model_rules { Rule, every_record, random_names, random_rule }
 
 fn random_field(edit rng: random.Rng, name: Str) -> Field {
   match rng.below(9) {
@@ -62,22 +12,8 @@ fn random_field(edit rng: random.Rng, name: Str) -> Field {
   }
 }
 
-fn every_record(fields: [Field]) -> List<Record<Text>> {
-  var all: List<Record<Text>> = [Record {}]
-  for field in fields {
-    var turned_on = copy all
-    for edit record in turned_on {
-      if field.kind is :flag {
-        record.flags.add(field.name)
-      } else {
-        record.values[field.name] = "the {field.name}"
-      }
-    }
-
-    all = if field.kind is :required { turned_on } else { all + turned_on }
-  }
-
-  all
+fn random_fields(edit rng: random.Rng, count: Int) -> List<Field> {
+  random_names(edit rng, count).map(name => random_field(edit rng, name))
 }
 
 // This goes by the lists of fields alone, as someone who wrote the types out would.
@@ -129,8 +65,8 @@ fn check_name(case: Case, fields: [Field], legal: [Record<Text>]) {
   expect case.name == model_name(case, fields, legal)
 }
 
-fn check_design(fields: List<Field>, rules: [Rule]) {
-  texts = rules.map(rule => rule.written())
+fn check_design(edit rng: random.Rng, fields: List<Field>, rules: [Rule]) {
+  texts = rules.map(rule => rule.written(edit rng))
   records = every_record(fields)
   legal = records.filter(record => rules.all(rule => rule.is_true(record)))
   if legal.is_empty() {
@@ -158,7 +94,7 @@ fn check_design(fields: List<Field>, rules: [Rule]) {
   for record in reported { expect design.to_new(record) fails _ }
 
   for field in fields {
-    is_mentioned = texts.any(text => text.contains(field.name))
+    is_mentioned = rules.any(rule => rule.mentions(field.name))
     expect is_mentioned or design.description.shared.has(field)
   }
 
@@ -170,8 +106,9 @@ fn check_design(fields: List<Field>, rules: [Rule]) {
 test "a design keeps the spec's promises" (seed: u64) {
   var rng = random.new(seed)
   for _ in 0..5 {
-    fields = List.filled_by(1 + rng.below(8), at => random_field(edit rng, "f{at}"))
-    check_design(fields, List.filled_by(rng.below(6), _ => random_rule(edit rng, fields, 2)))
+    fields = random_fields(edit rng, 1 + rng.below(8))
+    rules = List.filled_by(rng.below(6), _ => random_rule(edit rng, fields, 2))
+    check_design(edit rng, fields, rules)
   }
 }
 
@@ -179,11 +116,12 @@ test "a design keeps the spec's promises" (seed: u64) {
 test "so does one whose fields mostly need each other" (seed: u64) {
   var rng = random.new(seed)
   for _ in 0..5 {
-    fields = List.filled_by(2 + rng.below(6), at => random_field(edit rng, "f{at}"))
+    fields = random_fields(edit rng, 2 + rng.below(6))
     needs = List.filled_by(1 + rng.below(8), _ => {
       Rule.if_then(random_rule(edit rng, fields, 0), random_rule(edit rng, fields, 0))
     })
 
-    check_design(fields, needs + [random_rule(edit rng, fields, 2)])
+    rules = needs + [random_rule(edit rng, fields, 2)]
+    check_design(edit rng, fields, rules)
   }
 }
