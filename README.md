@@ -112,7 +112,8 @@ One field *brings* another if every legal record that has the first on has the s
 - Leave a field out just when another of those brings it. But where fields bring each other, and
   none of the case's other fields brings them, the first of them stays.
 - Join what's left with `_`, as in `paid_cancelled`. A case that turns nothing on is `plain`.
-- A name that would clash with an earlier case's gets `_2`, `_3` and so on.
+- A name that would clash with an earlier case's gets `_2`, `_3` and so on. So do `none` and `some`,
+  which Stet doesn't allow for a case.
 
 The example's last case turns on paid, shipped, receipt and tracking. It's called `shipped`, since
 shipped brings the other three. Only tracking brings shipped, and that comes later.

@@ -113,12 +113,15 @@ fn companions_in(cases: [Settings], fields: [Text]) -> Map<Text, Set<Text>> {
   companions
 }
 
-// Returns the wanted name, with a number after it if it's taken.
+// In Stet, these can name a field but not a case.
+const reserved: List<Text> = ["none", "some"]
+
+// Returns the wanted name, with a number after it if it's taken or reserved.
 pub fn unused(wanted: Str, taken: [Text]) -> Text {
-  claim not taken.has(result)
+  claim not taken.has(result) and not reserved.has(result)
 
   var name: Text = wanted, number = 1
-  while taken.has(name) {
+  while taken.has(name) or reserved.has(name) {
     number += 1
     name = "{wanted}_{number}"
   }

@@ -81,3 +81,9 @@ test "fields that don't bring each other are all in the name" {
   expect names_of(Design.new("Login", fields, ["at least 2 of (password, passkey, totp)"]))
     == ["password_passkey", "password_totp", "passkey_totp"]
 }
+
+test "a case isn't called none or some, which wouldn't compile" {
+  design = Design.new("Access", flags("none some all"), ["exactly one of (none, some, all)"])
+  expect names_of(design) == ["none_2", "some_2", "all"]
+  expect design.to_new(order("none", "")).cases == ["none_2"]
+}
