@@ -27,7 +27,8 @@
   that was declared first.
 - A variant's cases are in order of how many fields they turn on. The variants are in the order of
   their first flags, and those with no flag come last.
-- A variant's name, or its type's, that would clash gets `_2`, `_3` and so on.
+- A variant's name that would clash with a field's or another variant's gets `_2`, `_3` and so on.
+  So does its type's name, if another variant has it or it's part of a field's type.
 - A rule may mention a required field, which is always on.
 - A flag that a record doesn't list is false. A flag's name among its values, or the reverse, is a
   problem in the report.

@@ -6,7 +6,7 @@ import ./splitting { match_count, splits_on }
 
 pub type Kind = flag | optional | required
 
-// The package only passes `type_name` on to the description, and never checks a value against it.
+// The package passes `type_name` on to the description, and never checks a value against it.
 pub data Field { name: Text, kind: Kind, type_name: Text }
 
 // The new type: a record with some shared fields, and one more field for each variant.
@@ -76,6 +76,7 @@ pub fn describe(name: Str, fields: [Field], layout: Layout) -> Description {
     .filter(field => not layout.variants.any(cases => is_split(field, cases)))
     .filter_map(field => field.given(layout.fixed))
 
+  field_types = fields.flat_map(field => naming.type_words(field.type_name))
   var variants = List<Variant>()
   for cases in layout.variants {
     own_fields = fields.filter(field => is_split(field, cases))
@@ -84,7 +85,7 @@ pub fn describe(name: Str, fields: [Field], layout: Layout) -> Description {
 
     variants.push(Variant {
       name: naming.unused(wanted, flags_first(fields) + variants.map(other => other.name)),
-      type_name: naming.unused(type_name, variants.map(other => other.type_name)),
+      type_name: naming.unused(type_name, field_types + variants.map(other => other.type_name)),
       cases: describe_cases(own_fields, cases),
     })
   }

@@ -129,6 +129,14 @@ pub fn unused(wanted: Str, taken: [Text]) -> Text {
   name
 }
 
+const type_punctuation = ascii_set_where(c => not (c.is_letter() or c.is_digit() or "_.".has(c)))
+
+// Lists the names in a type, such as "Map", "Text" and "Job" in "Map<Text, Job?>". A name that has
+// a module's before it stays in one piece, since it can't clash.
+pub fn type_words(type_name: Str) -> List<Text> {
+  type_name.split_in(type_punctuation).filter(word => not word.is_empty()).map(word => "{word}")
+}
+
 // Turns "gift_state" into "GiftState".
 pub fn pascal_case(name: Str) -> Text { name.split('_').map(word => capitalized(word)).join("") }
 

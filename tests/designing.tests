@@ -58,6 +58,21 @@ test "a variant doesn't take a field's name" {
   expect design.description.variants[0].name == "state_2"
 }
 
+fn state_type_beside(type_name: Str) -> Text {
+  design = Design.new("T", fields + [required("status", type_name)], ["a or b"])
+  design.description.variants[0].type_name
+}
+
+// A variant's type doesn't take the name of a type that a field has.
+test state_type_beside {
+  "TState"                  => "TState_2"
+  "Map<Text, [TState?; 2]>" => "TState_2"
+  "(TState_2,TState)"       => "TState_3"
+  "OldTState"               => "TState"
+  "TStates"                 => "TState"
+  "legacy.TState"           => "TState"
+}
+
 fn refusal(rules: List<Text>, max_cases: Int? = none) -> Text {
   _ = Design.new("T", fields, rules, max_cases) catch e { return "{e}" }
   "accepted"

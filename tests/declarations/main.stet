@@ -42,6 +42,22 @@ fn clashing_names() -> Design {
   ])
 }
 
+// The old record's fields already use the names that the variants' types would get.
+const own_types = """
+  pub type JobState = queued | running
+  pub type JobState_2 = early | late
+  pub type TripGiftState = wrapped | loose
+  """
+
+fn clashing_types() -> List<Design> {
+  job = [required("now", "JobState"), optional("past", "Map<Int,JobState_2>"), flag("done")]
+  trip = [flag("gift"), optional("wrapping", "TripGiftState"), flag("a"), flag("b")]
+  [
+    Design.new("Job", job, ["past only when done"]),
+    Design.new("Trip", trip, ["wrapping exactly when gift", "a or b"]),
+  ]
+}
+
 // The word names a case that holds nothing, a case with values, a case's value and a shared field.
 fn named_by(word: Str, number: Int) -> List<Design> {
   with_value = [optional(word, "Int"), flag("b")]
@@ -55,6 +71,7 @@ fn named_by(word: Str, number: Int) -> List<Design> {
 
 fn designs() -> List<Design> {
   var all: List<Design> = [several_variants(), clashing_names(), Design.new("Empty", [], [])]
+  all += clashing_types()
   for number, word in keywords.words().list() { all += named_by(word, number) }
   all
 }
@@ -93,6 +110,7 @@ fn builders(description: Description) -> List<Text> {
 }
 
 fn main() {
+  Console.print(own_types)
   for design in designs() {
     Console.print(design.description.declarations())
     for line in builders(design.description) { Console.print(line) }
