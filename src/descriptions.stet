@@ -129,5 +129,12 @@ fn declared_case(case: Case) -> Text {
 }
 
 fn declared(field: Field) -> Text {
-  "{field.name}: {field.type_name}{if field.kind is :optional { "?" } else { "" }}"
+  type_name = if field.kind is :optional { optional_of(field.type_name) } else { field.type_name }
+  "{field.name}: {type_name}"
+}
+
+// A function's type needs parentheses, or the `?` would belong to its result.
+fn optional_of(type_name: Str) -> Text {
+  is_function = type_name.cut('(').0.words().has("fn")
+  if is_function { "({type_name})?" } else { "{type_name}?" }
 }

@@ -50,3 +50,14 @@ test "a flag that's still free is a Bool, and each variant is a field" {
 }
 
 expect Design.new("Empty", [], []).description.declarations() == "pub data Empty \{}\n"
+
+fn declared_optional(type_name: Str) -> Text {
+  Design.new("T", [optional("x", type_name)], []).description.declarations().lines()[1].trim()
+}
+
+test declared_optional {
+  "Text?"                => "x: Text??,"
+  "(Int, Int)"           => "x: (Int, Int)?,"
+  "fn(Int) -> Int"       => "x: (fn(Int) -> Int)?,"
+  "List<fn(Int) -> Int>" => "x: List<fn(Int) -> Int>?,"
+}

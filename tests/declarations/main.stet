@@ -21,6 +21,7 @@ fn several_variants() -> Design {
     optional("owner", "(Int, Text)"),
     optional("refund_of", "Sale"),
     flag("refund"),
+    optional("discount", "fn(Int) -> Int"),
   ]
 
   Design.new("Sale", fields, [
