@@ -76,16 +76,17 @@ pub fn describe(name: Str, fields: [Field], layout: Layout) -> Description {
     .filter(field => not layout.variants.any(cases => is_split(field, cases)))
     .filter_map(field => field.given(layout.fixed))
 
-  field_types = fields.flat_map(field => naming.type_words(field.type_name))
+  var taken_types = fields.flat_map(field => naming.type_words(field.type_name))
   var variants = List<Variant>()
   for cases in layout.variants {
     own_fields = fields.filter(field => is_split(field, cases))
     wanted = if layout.variants.size == 1 { "state" } else { "{flags_first(own_fields)[0]}_state" }
-    type_name = name + naming.pascal_case(wanted)
+    type_name = naming.unused(name + naming.pascal_case(wanted), taken_types)
+    taken_types.push(type_name)
 
     variants.push(Variant {
       name: naming.unused(wanted, flags_first(fields) + variants.map(other => other.name)),
-      type_name: naming.unused(type_name, field_types + variants.map(other => other.type_name)),
+      type_name,
       cases: describe_cases(own_fields, cases),
     })
   }
