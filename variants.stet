@@ -56,7 +56,7 @@ pub type Design {
 }
   // A record obeys the rules exactly when it has what's fixed, and belongs to a case of each
   // variant.
-  claim every on: Set<Text> {
+  claim every on: SpecSet<Text> {
     if has_required(@kinds, on) {
       obeys(@rules, on)
         == (agrees(@description.fixed, on)
@@ -65,7 +65,7 @@ pub type Design {
   }
   // No record belongs to two cases of a variant.
   claim every variant in @description.variants {
-    every on: Set<Text> { case_count(variant.cases, on) <= 1 }
+    every on: SpecSet<Text> { case_count(variant.cases, on) <= 1 }
   }
   // A field that no rule mentions never causes a split.
   claim every variant in @description.variants {
@@ -120,7 +120,7 @@ pub fn Design.new(
 // Returns all that's wrong with an old record, which is nothing if it's legal.
 pub fn Design.problems<V: Owned + Copy>(self, record: Record<V>) -> List<Problem> {
   claim result.is_empty()
-    == (is_well_formed(record.flags, record.values, @kinds) and obeys(@rules, record.on()))
+    == (is_well_formed(record.flags, record.values, @kinds) and obeys(@rules, record.fields_on()))
 
   on = record.on()
   broken = @rules.filter(rule => not rule.condition.holds(on))
@@ -164,7 +164,7 @@ IllegalRecord is Shown {
 // Converts an old record to a value of the new type.
 pub fn Design.to_new<V: Owned + Copy>(self, record: Record<V>) -> Value<V> fails IllegalRecord {
   claim succeeds == @problems(record).is_empty()
-  claim if succeeds { stands_for(@description, result, record, record.on()) }
+  claim if succeeds { stands_for(@description, result, record, record.fields_on()) }
 
   problems = @problems(record)
   if not problems.is_empty() { fail IllegalRecord { problems } }
@@ -176,10 +176,12 @@ pub fn Design.to_new<V: Owned + Copy>(self, record: Record<V>) -> Value<V> fails
 pub fn Design.to_old<V: Owned + Copy>(self, value: Value<V>) -> Record<V> fails InvalidValue {
   // Every value of the new type satisfies the original rules.
   claim if succeeds {
-    is_well_formed(result.flags, result.values, @kinds) and obeys(@rules, result.on())
+    is_well_formed(result.flags, result.values, @kinds) and obeys(@rules, result.fields_on())
   }
 
-  claim if succeeds { belongs_to_all(@description, value.cases, result.on()) }
+  claim if succeeds {
+    belongs_to_all(@description, value.cases, result.fields_on())
+  }
 
   converting.to_record(@description, @kinds, value)
 }

@@ -10,7 +10,7 @@ pub type Condition =
 
 // Says whether a condition is true of a record whose fields in `on` are on, and whose others are
 // off.
-pub spec fn is_true(condition: Condition, on: Set<Text>) -> Bool {
+pub spec fn is_true(condition: Condition, on: SpecSet<Text>) -> Bool {
   match condition {
     :constant(value) => value
     :field(name, is_on) => on.has(name) == is_on
@@ -30,8 +30,37 @@ pub spec fn any_mentions(parts: [Condition], name: Text) -> Bool {
   any part in parts { mentions(part, name) }
 }
 
+pub proof fn only_mentioned_fields_matter(
+  condition: Condition,
+  first: SpecSet<Text>,
+  second: SpecSet<Text>,
+) {
+  require every name: Text {
+    if mentions(condition, name) { first.has(name) == second.has(name) }
+  }
+
+  claim is_true(condition, first) == is_true(condition, second)
+
+  if condition is :at_least(_, parts) {
+    prove every part in parts { is_true(part, first) == is_true(part, second) } by {
+      only_mentioned_fields_matter(part, first, second)
+    }
+  }
+}
+
+// Code keeps the fields that are on in a Set. Claims use a SpecSet, since a proof can't build a
+// Set.
+pub spec fn are_same(in_claims: SpecSet<Text>, in_code: Set<Text>) -> Bool {
+  every name: Text { in_claims.has(name) == in_code.has(name) }
+}
+
 pub fn Condition.holds(self, on: Set<Text>) -> Bool {
-  claim result == is_true(self, on)
+  claim result == is_true(self, SpecSet.of(on.keys()))
+  claim every same: SpecSet<Text> {
+    if are_same(same, on) { result == is_true(self, same) }
+  } by {
+    only_mentioned_fields_matter(self, same, SpecSet.of(on.keys()))
+  }
 
   match self {
     :constant(value) => value
@@ -62,7 +91,7 @@ fn Condition.add_names(self, edit names: Set<Text>) {
 }
 
 pub fn Condition.negated(self) -> Condition {
-  claim every on: Set<Text> { is_true(result, on) != is_true(self, on) }
+  claim every on: SpecSet<Text> { is_true(result, on) != is_true(self, on) }
   claim every name: Text {
     if mentions(result, name) { mentions(self, name) }
   }
@@ -78,7 +107,7 @@ pub fn Condition.negated(self) -> Condition {
 }
 
 pub fn at_least(needed: Int, take parts: List<Condition>) -> Condition {
-  claim every on: Set<Text> {
+  claim every on: SpecSet<Text> {
     is_true(result, on) == ((old parts).count(part => is_true(part, on)) >= needed)
   }
 
@@ -93,7 +122,7 @@ pub fn at_least(needed: Int, take parts: List<Condition>) -> Condition {
 }
 
 pub fn at_most(allowed: Size, parts: [Condition]) -> Condition {
-  claim every on: Set<Text> {
+  claim every on: SpecSet<Text> {
     is_true(result, on) == (parts.count(part => is_true(part, on)) <= allowed)
   }
 
@@ -105,7 +134,7 @@ pub fn at_most(allowed: Size, parts: [Condition]) -> Condition {
 }
 
 pub fn exactly(count: Size, parts: [Condition]) -> Condition {
-  claim every on: Set<Text> {
+  claim every on: SpecSet<Text> {
     is_true(result, on) == (parts.count(part => is_true(part, on)) == count)
   }
 
@@ -117,7 +146,7 @@ pub fn exactly(count: Size, parts: [Condition]) -> Condition {
 }
 
 pub fn all_of(take parts: List<Condition>) -> Condition {
-  claim every on: Set<Text> {
+  claim every on: SpecSet<Text> {
     is_true(result, on) == every part in old parts { is_true(part, on) }
   }
 
@@ -129,7 +158,7 @@ pub fn all_of(take parts: List<Condition>) -> Condition {
 }
 
 pub fn any_of(take parts: List<Condition>) -> Condition {
-  claim every on: Set<Text> {
+  claim every on: SpecSet<Text> {
     is_true(result, on) == any part in old parts { is_true(part, on) }
   }
 
@@ -141,7 +170,7 @@ pub fn any_of(take parts: List<Condition>) -> Condition {
 }
 
 pub fn implies(premise: Condition, consequence: Condition) -> Condition {
-  claim every on: Set<Text> {
+  claim every on: SpecSet<Text> {
     is_true(result, on) == (is_true(consequence, on) or not is_true(premise, on))
   }
 
@@ -153,7 +182,7 @@ pub fn implies(premise: Condition, consequence: Condition) -> Condition {
 }
 
 pub fn equivalent(left: Condition, right: Condition) -> Condition {
-  claim every on: Set<Text> {
+  claim every on: SpecSet<Text> {
     is_true(result, on) == (is_true(left, on) == is_true(right, on))
   }
 

@@ -1,4 +1,5 @@
 // Converts between old records and values of the new type.
+import ./conditions { are_same }
 import ./descriptions { Description, Kind, Variant, case_count, decides, have_distinct_names }
 import ./records { Problem, Record, field_problems, is_well_formed, listed }
 import ./simplifying { Settings, agrees, matches, merged }
@@ -50,11 +51,11 @@ spec fn is_decided_before(description: Description, at: Int, name: Text) -> Bool
 }
 
 // Says that a record belongs to the case with this name.
-pub spec fn belongs_to(variant: Variant, name: Text, on: Set<Text>) -> Bool {
+pub spec fn belongs_to(variant: Variant, name: Text, on: SpecSet<Text>) -> Bool {
   any case in variant.cases { case.name == name and agrees(case.fixed, on) }
 }
 
-pub spec fn belongs_to_all(description: Description, cases: [Text], on: Set<Text>) -> Bool {
+pub spec fn belongs_to_all(description: Description, cases: [Text], on: SpecSet<Text>) -> Bool {
   agrees(description.fixed, on)
     and cases.size == description.variants.size
     and every at, variant in description.variants { belongs_to(variant, cases[at], on) }
@@ -76,7 +77,7 @@ pub spec fn stands_for<V: Owned + Copy>(
   description: Description,
   value: Value<V>,
   record: Record<V>,
-  on: Set<Text>,
+  on: SpecSet<Text>,
 ) -> Bool {
   belongs_to_all(description, value.cases, on)
     and identical(value.values, record.values)
@@ -89,13 +90,13 @@ pub spec fn stands_for<V: Owned + Copy>(
 
 // The record has to be legal.
 pub fn to_value<V: Owned + Copy>(description: Description, record: Record<V>) -> Value<V> {
-  proved require is_unambiguous(description) and agrees(description.fixed, record.on())
+  proved require is_unambiguous(description) and agrees(description.fixed, record.fields_on())
   proved require every variant in description.variants {
-    case_count(variant.cases, record.on()) > 0
+    case_count(variant.cases, record.fields_on()) > 0
   }
 
   claim never panics
-  claim stands_for(description, result, record, record.on())
+  claim stands_for(description, result, record, record.fields_on())
 
   on = record.on()
   cases = description.variants.map(variant => matching_case(variant, on))
@@ -104,7 +105,9 @@ pub fn to_value<V: Owned + Copy>(description: Description, record: Record<V>) ->
 }
 
 fn matching_case(variant: Variant, on: Set<Text>) -> Text {
-  claim belongs_to(variant, result, on)
+  claim every same: SpecSet<Text> {
+    if are_same(same, on) { belongs_to(variant, result, same) }
+  }
 
   variant.cases.first_where(case => matches(case.fixed, on))?.name
     else panic("a legal record has a case")
@@ -120,11 +123,11 @@ pub fn to_record<V: Owned + Copy>(
   claim never panics
   claim if succeeds {
     is_well_formed(result.flags, result.values, kinds)
-      and belongs_to_all(description, value.cases, result.on())
+      and belongs_to_all(description, value.cases, result.fields_on())
   }
 
   claim every record: Record<V> {
-    every on: Set<Text> {
+    every on: SpecSet<Text> {
       if is_well_formed(record.flags, record.values, kinds)
           and stands_for(description, value, record, on) {
         succeeds and result.flags == record.flags and identical(result.values, record.values)
@@ -138,7 +141,7 @@ pub fn to_record<V: Owned + Copy>(
   if not problems.is_empty() { fail :wrong_fields(problems) }
 
   record = Record { flags: value.flags.union(set_flags(kinds, fixed)), values: value.values }
-  prove agrees(fixed, record.on())
+  prove agrees(fixed, record.fields_on())
   record
 }
 
@@ -153,7 +156,7 @@ fn set_flags(kinds: Map<Text, Kind>, fixed: Settings) -> Set<Text> {
 // Returns all the fields that are fixed in a value with these cases.
 fn fixed_by(description: Description, cases: [Text]) -> Settings fails InvalidValue {
   proved require is_unambiguous(description)
-  claim every on: Set<Text> {
+  claim every on: SpecSet<Text> {
     belongs_to_all(description, cases, on) == (succeeds and agrees(result, on))
   }
 
@@ -171,7 +174,7 @@ fn fixed_by(description: Description, cases: [Text]) -> Settings fails InvalidVa
   var fixed = description.fixed
   for at, variant in description.variants {
     invariant every name, _ in fixed { is_decided_before(description, at, name) }
-    invariant every on: Set<Text> {
+    invariant every on: SpecSet<Text> {
       agrees(fixed, on)
         == (agrees(description.fixed, on)
           and every i in 0..at { belongs_to(description.variants[i], cases[i], on) })

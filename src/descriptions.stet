@@ -26,7 +26,7 @@ pub data Case {
 }
 
 // The number of these cases that a record belongs to.
-pub spec fn case_count(cases: [Case], on: Set<Text>) -> Int {
+pub spec fn case_count(cases: [Case], on: SpecSet<Text>) -> Int {
   cases.count(case => agrees(case.fixed, on))
 }
 
@@ -42,7 +42,7 @@ pub spec fn have_distinct_names(cases: [Case]) -> Bool {
 
 spec fn describes(cases: [Case], settings: [Settings]) -> Bool {
   have_distinct_names(cases)
-    and (every on: Set<Text> { case_count(cases, on) == match_count(settings, on) })
+    and (every on: SpecSet<Text> { case_count(cases, on) == match_count(settings, on) })
     and every name: Text { decides(cases, name) == splits_on(settings, name) }
 }
 

@@ -6,12 +6,12 @@ import ./splitting { SplitOptions, TooManyCases, match_count, split, splits_on }
 
 pub data Layout { fixed: Settings, variants: List<List<Settings>> }
 
-pub spec fn fits(layout: Layout, on: Set<Text>) -> Bool {
+pub spec fn fits(layout: Layout, on: SpecSet<Text>) -> Bool {
   agrees(layout.fixed, on) and every cases in layout.variants { match_count(cases, on) > 0 }
 }
 
 pub spec fn never_overlap(cases: [Settings]) -> Bool {
-  every on: Set<Text> { match_count(cases, on) <= 1 }
+  every on: SpecSet<Text> { match_count(cases, on) <= 1 }
 }
 
 pub spec fn is_in_a_variant(layout: Layout, name: Text) -> Bool {
@@ -30,7 +30,7 @@ pub spec fn share_no_field(variants: [List<Settings>]) -> Bool {
 
 pub fn lay_out(condition: Condition, options: SplitOptions) -> Layout fails TooManyCases {
   claim if succeeds {
-    every on: Set<Text> { fits(result, on) == is_true(condition, on) }
+    every on: SpecSet<Text> { fits(result, on) == is_true(condition, on) }
   }
 
   claim if succeeds {
@@ -58,7 +58,7 @@ pub fn lay_out(condition: Condition, options: SplitOptions) -> Layout fails TooM
 
   var variants = List<List<Settings>>()
   for at, group in groups {
-    invariant every on: Set<Text> {
+    invariant every on: SpecSet<Text> {
       (every cases in variants { match_count(cases, on) > 0 })
         == every done in groups[..at] { is_true(done, on) }
     }
@@ -85,7 +85,7 @@ fn first_position(group: Condition, preferred: [Text]) -> Int {
 }
 
 fn simplest_first(take cases: List<Settings>) -> List<Settings> {
-  claim every on: Set<Text> { match_count(result, on) == match_count(old cases, on) }
+  claim every on: SpecSet<Text> { match_count(result, on) == match_count(old cases, on) }
   claim every name: Text { splits_on(result, name) == splits_on(old cases, name) }
 
   cases.sort_by(case => case.count((_, is_on) => is_on))

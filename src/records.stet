@@ -1,4 +1,5 @@
 // Records as data, and what can be wrong with one.
+import ./conditions { are_same }
 import ./descriptions { Kind, remaining }
 import ./simplifying { Settings }
 
@@ -27,9 +28,16 @@ Problem is Shown {
 
 pub fn listed(problems: [Problem]) -> Text { problems.map(problem => "{problem}").join(", and ") }
 
-// Returns the names of the fields that are on.
-pub fn Record.on(self) -> Set<Text> {
+// The names of the fields that are on.
+pub spec fn Record.fields_on(self) -> SpecSet<Text> {
   claim every name: Text { result.has(name) == (@flags.has(name) or @values.has(name)) }
+
+  SpecSet.of(@flags.keys()).union(SpecSet.of(@values.keys()))
+}
+
+// The same, for code.
+pub fn Record.on(self) -> Set<Text> {
+  claim are_same(@fields_on(), result)
 
   var on = @flags
   for name, _ in @values { on.add(name) }

@@ -10,7 +10,7 @@ pub data Rule { text: Text, condition: Condition }
 
 pub data BadRule { text: Text, error: scan.ParseError }
 
-pub spec fn obeys(rules: [Rule], on: Set<Text>) -> Bool {
+pub spec fn obeys(rules: [Rule], on: SpecSet<Text>) -> Bool {
   every rule in rules { is_true(rule.condition, on) }
 }
 
@@ -18,7 +18,7 @@ pub spec fn is_mentioned(rules: [Rule], name: Text) -> Bool {
   any rule in rules { mentions(rule.condition, name) }
 }
 
-pub spec fn has_required(kinds: Map<Text, Kind>, on: Set<Text>) -> Bool {
+pub spec fn has_required(kinds: Map<Text, Kind>, on: SpecSet<Text>) -> Bool {
   every name, kind in kinds {
     if kind is :required { on.has(name) }
   }
@@ -41,7 +41,7 @@ pub fn parse_rules(texts: [Text], kinds: Map<Text, Kind>) -> List<Rule> fails Ba
 
 // Returns all the rules as one condition on the flags and optional fields.
 pub fn combined(rules: [Rule], kinds: Map<Text, Kind>) -> Condition {
-  claim every on: Set<Text> {
+  claim every on: SpecSet<Text> {
     if has_required(kinds, on) { is_true(result, on) == obeys(rules, on) }
   }
 
@@ -70,7 +70,7 @@ pub fn combined(rules: [Rule], kinds: Map<Text, Kind>) -> Condition {
 
 // Returns some rules that no record satisfies, though one would if any of them were left out.
 pub fn conflict(rules: [Rule], kinds: Map<Text, Kind>) -> List<Rule>? {
-  claim every on: Set<Text> {
+  claim every on: SpecSet<Text> {
     if has_required(kinds, on) and obeys(rules, on) { result is none }
   }
 

@@ -1,5 +1,5 @@
 // Works out what's left of a condition once some of its fields are known.
-import ./conditions { Condition, is_true, mentions }
+import ./conditions { Condition, are_same, is_true, mentions }
 
 // Says of each of some fields whether it's on.
 pub type Settings = Map<Text, Bool>
@@ -7,12 +7,14 @@ pub type Settings = Map<Text, Bool>
 // A condition, as the fields that it plainly fixes and what it asks of the others.
 pub data Reduced { fixed: Settings, rest: Condition }
 
-pub spec fn agrees(settings: Settings, on: Set<Text>) -> Bool {
+pub spec fn agrees(settings: Settings, on: SpecSet<Text>) -> Bool {
   every name, is_on in settings { on.has(name) == is_on }
 }
 
 pub fn matches(settings: Settings, on: Set<Text>) -> Bool {
-  claim result == agrees(settings, on)
+  claim every same: SpecSet<Text> {
+    if are_same(same, on) { result == agrees(settings, same) }
+  }
 
   settings.all((name, is_on) => on.has(name) == is_on)
 }
@@ -23,7 +25,7 @@ pub fn merged(take settings: Settings, more: Settings) -> Settings {
   }
 
   claim if every name, _ in more { not (old settings).has(name) } {
-    every on: Set<Text> {
+    every on: SpecSet<Text> {
       agrees(result, on) == (agrees(old settings, on) and agrees(more, on))
     }
   }
@@ -34,7 +36,7 @@ pub fn merged(take settings: Settings, more: Settings) -> Settings {
 
 // Fills in these settings. The result is either a constant or has no constants in it.
 pub fn given(condition: Condition, settings: Settings) -> Condition {
-  claim every on: Set<Text> {
+  claim every on: SpecSet<Text> {
     if agrees(settings, on) { is_true(result, on) == is_true(condition, on) }
   }
 
@@ -51,7 +53,7 @@ pub fn given(condition: Condition, settings: Settings) -> Condition {
     :at_least(needed, parts) => {
       var open = List<Condition>(), met = 0
       for at, part in parts {
-        invariant every on: Set<Text> {
+        invariant every on: SpecSet<Text> {
           if agrees(settings, on) {
             met + open.count(each => is_true(each, on))
               == parts[..at].count(each => is_true(each, on))
@@ -74,7 +76,7 @@ pub fn given(condition: Condition, settings: Settings) -> Condition {
 }
 
 pub fn given_one(condition: Condition, name: Str, is_on: Bool) -> Condition {
-  claim every on: Set<Text> {
+  claim every on: SpecSet<Text> {
     if on.has(name) == is_on { is_true(result, on) == is_true(condition, on) }
   }
 
@@ -89,7 +91,7 @@ pub fn given_one(condition: Condition, name: Str, is_on: Bool) -> Condition {
 
 // Takes a condition apart at each outer "and".
 pub fn requirements(condition: Condition) -> List<Condition> {
-  claim every on: Set<Text> {
+  claim every on: SpecSet<Text> {
     is_true(condition, on) == every part in result { is_true(part, on) }
   }
 
@@ -104,7 +106,7 @@ pub fn requirements(condition: Condition) -> List<Condition> {
 
   var found = List<Condition>()
   for at, part in parts {
-    invariant every on: Set<Text> {
+    invariant every on: SpecSet<Text> {
       (every each in parts[..at] { is_true(each, on) }) == every each in found { is_true(each, on) }
     }
 
@@ -115,7 +117,7 @@ pub fn requirements(condition: Condition) -> List<Condition> {
 }
 
 pub spec fn reduces_to(condition: Condition, fixed: Settings, rest: Condition) -> Bool {
-  (every on: Set<Text> {
+  (every on: SpecSet<Text> {
     is_true(condition, on) == (agrees(fixed, on) and is_true(rest, on))
   })
     and (every name, _ in fixed { mentions(condition, name) and not mentions(rest, name) })
@@ -144,7 +146,7 @@ pub fn reduce(condition: Condition) -> Reduced {
 
 // If a field is required both ways, either setting will do, since filling it in gives false.
 fn add_required_fields(condition: Condition, edit found: Settings) {
-  claim every on: Set<Text> {
+  claim every on: SpecSet<Text> {
     if is_true(condition, on) and agrees(old found, on) { agrees(found, on) }
   }
 

@@ -9,7 +9,7 @@ type Group { names: Set<Text>, parts: List<Condition> }
     }
   }
 
-spec fn is_met(group: Group, on: Set<Text>) -> Bool {
+spec fn is_met(group: Group, on: SpecSet<Text>) -> Bool {
   every part in group.parts { is_true(part, on) }
 }
 
@@ -34,7 +34,7 @@ pub spec fn are_independent(groups: [Condition]) -> Bool {
 
 // Divides a condition into as many conditions as it can that share no field.
 pub fn independent_groups(condition: Condition) -> List<Condition> {
-  claim every on: Set<Text> {
+  claim every on: SpecSet<Text> {
     is_true(condition, on) == every group in result { is_true(group, on) }
   }
 
@@ -54,7 +54,7 @@ pub fn independent_groups(condition: Condition) -> List<Condition> {
       every name in group.names { mentions(condition, name) }
     }
 
-    invariant every on: Set<Text> {
+    invariant every on: SpecSet<Text> {
       (every each in parts[..at] { is_true(each, on) })
         == every group in groups { is_met(group, on) }
     }
@@ -75,7 +75,7 @@ fn with_group(take groups: List<Group>, take added: Group) -> List<Group> {
     }
   }
 
-  claim every on: Set<Text> {
+  claim every on: SpecSet<Text> {
     (every group in result { is_met(group, on) })
       == (is_met(old added, on) and every group in old groups { is_met(group, on) })
   }
@@ -92,7 +92,7 @@ fn with_group(take groups: List<Group>, take added: Group) -> List<Group> {
       (old added).names.has(name) or any earlier in (old groups)[..at] { earlier.names.has(name) }
     }
 
-    invariant every on: Set<Text> {
+    invariant every on: SpecSet<Text> {
       (is_met(joined, on) and every each in apart { is_met(each, on) })
         == (is_met(old added, on) and every each in (old groups)[..at] { is_met(each, on) })
     }
@@ -109,7 +109,7 @@ fn join(take first: Group, take second: Group) -> Group {
     result.names.has(name) == ((old first).names.has(name) or (old second).names.has(name))
   }
 
-  claim every on: Set<Text> {
+  claim every on: SpecSet<Text> {
     is_met(result, on) == (is_met(old first, on) and is_met(old second, on))
   }
 
@@ -122,7 +122,7 @@ fn join(take first: Group, take second: Group) -> Group {
 // in one would otherwise be tried again for every combination of the others.
 // allow(may-not-terminate): each level fills in a field, so there are no more levels than fields
 pub fn is_possible(condition: Condition) -> Bool {
-  claim every on: Set<Text> {
+  claim every on: SpecSet<Text> {
     if is_true(condition, on) { result }
   }
 
@@ -130,7 +130,7 @@ pub fn is_possible(condition: Condition) -> Bool {
 }
 
 fn is_group_possible(group: Condition) -> Bool {
-  claim every on: Set<Text> {
+  claim every on: SpecSet<Text> {
     if is_true(group, on) { result }
   }
 
@@ -156,7 +156,7 @@ fn count_mentions(condition: Condition, edit counts: Map<Text, Int>) {
 
 // Says whether every record that satisfies the premise satisfies the consequence too.
 pub fn entails(premise: Condition, consequence: Condition) -> Bool {
-  claim every on: Set<Text> {
+  claim every on: SpecSet<Text> {
     if result and is_true(premise, on) { is_true(consequence, on) }
   }
 
@@ -168,7 +168,7 @@ pub fn entails(premise: Condition, consequence: Condition) -> Bool {
 
 // Returns the fields that are the same in every record that satisfies a condition.
 pub fn constant_fields(condition: Condition) -> Settings {
-  claim every on: Set<Text> {
+  claim every on: SpecSet<Text> {
     if is_true(condition, on) { agrees(result, on) }
   }
 

@@ -10,7 +10,7 @@ pub data SplitOptions {
 
 pub data TooManyCases { max_cases: Int }
 
-pub spec fn match_count(cases: [Settings], on: Set<Text>) -> Int {
+pub spec fn match_count(cases: [Settings], on: SpecSet<Text>) -> Int {
   cases.count(case => agrees(case, on))
 }
 
@@ -21,7 +21,7 @@ pub spec fn splits_on(cases: [Settings], name: Text) -> Bool {
 // A record matches one case if it satisfies the condition, and none otherwise. The cases only fix
 // fields that the condition mentions.
 pub spec fn is_split_of(cases: [Settings], condition: Condition) -> Bool {
-  (every on: Set<Text> { match_count(cases, on) == Int(is_true(condition, on)) })
+  (every on: SpecSet<Text> { match_count(cases, on) == Int(is_true(condition, on)) })
     and every name: Text {
       if splits_on(cases, name) { mentions(condition, name) }
     }
@@ -65,7 +65,7 @@ fn combine(
   take off_cases: List<Settings>,
 ) -> List<Settings> {
   proved require not splits_on(on_cases, name) and not splits_on(off_cases, name)
-  claim every on: Set<Text> {
+  claim every on: SpecSet<Text> {
     match_count(result, on)
       == match_count(if on.has(name) { old on_cases } else { old off_cases }, on)
   }
@@ -78,7 +78,7 @@ fn combine(
 
   var cases = List<Settings>()
   for at, case in take on_cases {
-    invariant every on: Set<Text> {
+    invariant every on: SpecSet<Text> {
       if on.has(name) {
         match_count(cases, on) == match_count((old on_cases)[..at], on)
       } else {
@@ -95,7 +95,7 @@ fn combine(
     }
 
     if off_cases.find(case) is some(twin) {
-      prove every on: Set<Text> { agrees(off_cases[twin], on) == agrees(case, on) }
+      prove every on: SpecSet<Text> { agrees(off_cases[twin], on) == agrees(case, on) }
       _ = off_cases.remove(twin)
       cases.push(case)
     } else {
@@ -108,7 +108,7 @@ fn combine(
 
 fn with_setting(take case: Settings, name: Str, is_on: Bool) -> Settings {
   claim if not (old case).has(name) {
-    every on: Set<Text> {
+    every on: SpecSet<Text> {
       agrees(result, on) == (agrees(old case, on) and on.has(name) == is_on)
     }
   }
