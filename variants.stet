@@ -4,7 +4,7 @@
 pub module
 
 import ./src/converting { belongs_to_all, is_unambiguous, stands_for, suits }
-import ./src/descriptions { case_count, decides }
+import ./src/descriptions { case_count, decides, keeps_types, lists_what_remains }
 import ./src/layouts
 import ./src/records { field_problems, is_well_formed, listed }
 import ./src/rules as ruling { has_required, is_mentioned, obeys }
@@ -74,6 +74,7 @@ pub type Design {
     }
   }
   claim is_unambiguous(@description) and suits(@description, @kinds)
+  claim lists_what_remains(@description, @kinds)
 
 // Works out the variants for a record with these fields. README.md has the language of the rules.
 // Some rules need a number of cases that doubles with each field, which `max_cases` guards against.
@@ -96,8 +97,13 @@ pub fn Design.new(
     }
   }
 
+  // The shared fields, and each case's, are listed once each, with the types that they were given.
+  claim if succeeds { keeps_types(result.description, fields) }
+
   var kinds = Map<Text, Kind>()
-  for field in fields {
+  for at, field in fields {
+    invariant descriptions.have_kinds(fields[..at], kinds)
+
     if kinds.put(field.name, field.kind) is not none { fail :repeated_field(field.name) }
   }
 
@@ -114,7 +120,8 @@ pub fn Design.new(
     fail :too_many_cases(e.max_cases)
   }
 
-  Design { description: descriptions.describe(name, fields, layout), kinds, rules: parsed }
+  description = descriptions.describe(name, fields, layout, proof_only(kinds))
+  Design { description, kinds, rules: parsed }
 }
 
 // Returns all that's wrong with an old record, which is nothing if it's legal.

@@ -46,6 +46,62 @@ spec fn describes(cases: [Case], settings: [Settings]) -> Bool {
     and every name: Text { decides(cases, name) == splits_on(settings, name) }
 }
 
+pub spec fn is_decided_by_a_variant(description: Description, name: Text) -> Bool {
+  any variant in description.variants { decides(variant.cases, name) }
+}
+
+// The kind of the field that has this name, if there is one.
+pub spec fn kind_in(fields: [Field], name: Text) -> Kind? {
+  fields.first_where(field => field.name == name)?.kind
+}
+
+pub spec fn have_no_repeats(fields: [Field]) -> Bool {
+  every j, field in fields {
+    every i in 0..j { fields[i].name != field.name }
+  }
+}
+
+pub spec fn have_kinds(fields: [Field], kinds: Map<Text, Kind>) -> Bool {
+  have_no_repeats(fields) and every name: Text { kind_in(fields, name) == kinds.get(name) }
+}
+
+// Says that each case lists what's left of its variant's fields, and `shared` of all the others.
+pub spec fn lists_what_remains(description: Description, kinds: Map<Text, Kind>) -> Bool {
+  (every variant in description.variants { cases_list_what_remains(variant.cases, kinds) })
+    and every name: Text {
+      kind_in(description.shared, name)
+        == if is_decided_by_a_variant(description, name) {
+          none
+        } else {
+          kind_of(name, kinds, description.fixed)
+        }
+    }
+}
+
+spec fn cases_list_what_remains(cases: [Case], kinds: Map<Text, Kind>) -> Bool {
+  every case in cases {
+    every name: Text {
+      kind_in(case.fields, name)
+        == if decides(cases, name) { kind_of(name, kinds, case.fixed) } else { none }
+    }
+  }
+}
+
+// Says that each list has some of the old fields, once each, and with the types that they had.
+pub spec fn keeps_types(description: Description, fields: [Field]) -> Bool {
+  come_from(description.shared, fields) and every variant in description.variants {
+    every case in variant.cases { come_from(case.fields, fields) }
+  }
+}
+
+spec fn come_from(fields: [Field], originals: [Field]) -> Bool {
+  have_no_repeats(fields) and every field in fields {
+    any original in originals {
+      original.name == field.name and original.type_name == field.type_name
+    }
+  }
+}
+
 // Returns what's left of a field that may be fixed. A fixed flag needn't be stored, an optional
 // field that's on is required, and one that's off is gone.
 pub table remaining(kind: Kind, setting: Bool?) -> Kind? {
@@ -54,6 +110,22 @@ pub table remaining(kind: Kind, setting: Bool?) -> Kind? {
   :optional | some(true)  => :required
   :optional | some(false) => none
   :flag     | some(_)     => none
+}
+
+pub fn kind_of(name: Str, kinds: Map<Text, Kind>, fixed: Settings) -> Kind? {
+  remaining(try kinds.get(name), fixed.get(name))
+}
+
+fn remaining_fields(fields: [Field], fixed: Settings) -> List<Field> {
+  proved require have_no_repeats(fields)
+  claim come_from(result, fields)
+  claim every field in fields { fixed.has(field.name) or result.has(field) }
+  claim every name: Text {
+    kind_in(result, name)
+      == if kind_in(fields, name) is some(kind) { remaining(kind, fixed.get(name)) } else { none }
+  }
+
+  fields.filter_map(field => field.given(fixed))
 }
 
 fn Field.given(self, fixed: Settings) -> Field? {
@@ -65,20 +137,32 @@ pub fn flags_first(fields: [Field]) -> List<Text> {
   fields.sorted_by(field => field.kind is not :flag).map(field => field.name)
 }
 
-pub fn describe(name: Str, fields: [Field], layout: Layout) -> Description {
+pub fn describe(
+  name: Str,
+  fields: [Field],
+  layout: Layout,
+  kinds: ProofOnly<Map<Text, Kind>>,
+) -> Description {
+  proved require have_kinds(fields, kinds)
+  claim keeps_types(result, fields) and lists_what_remains(result, kinds)
   claim identical(result.fixed, layout.fixed) and result.variants.size == layout.variants.size
   claim every at, variant in result.variants { describes(variant.cases, layout.variants[at]) }
   claim every field in fields {
     layout.fixed.has(field.name) or is_in_a_variant(layout, field.name) or result.shared.has(field)
   }
 
-  shared = fields
-    .filter(field => not layout.variants.any(cases => is_split(field, cases)))
-    .filter_map(field => field.given(layout.fixed))
+  unsplit = fields.filter(field => not layout.variants.any(cases => is_split(field, cases)))
+  prove every each: Text {
+    kind_in(unsplit, each) == if is_in_a_variant(layout, each) { none } else { kinds.get(each) }
+  }
+
+  shared = remaining_fields(unsplit, layout.fixed)
 
   var taken_types = fields.flat_map(field => naming.type_words(field.type_name))
   var variants = List<Variant>()
   for cases in layout.variants {
+    invariant every variant in variants { cases_list_what_remains(variant.cases, kinds) }
+
     own_fields = fields.filter(field => is_split(field, cases))
     wanted = if layout.variants.size == 1 { "state" } else { "{flags_first(own_fields)[0]}_state" }
     type_name = naming.unused(name + naming.pascal_case(wanted), taken_types)
@@ -87,22 +171,37 @@ pub fn describe(name: Str, fields: [Field], layout: Layout) -> Description {
     variants.push(Variant {
       name: naming.unused(wanted, flags_first(fields) + variants.map(other => other.name)),
       type_name,
-      cases: describe_cases(own_fields, cases),
+      cases: describe_cases(own_fields, cases, kinds),
     })
   }
 
-  Description { name, shared, fixed: layout.fixed, variants }
+  description = Description { name, shared, fixed: layout.fixed, variants }
+  prove every each: Text {
+    is_decided_by_a_variant(description, each) == is_in_a_variant(layout, each)
+  }
+
+  description
 }
 
 fn is_split(field: Field, cases: [Settings]) -> Bool { cases.any(case => case.has(field.name)) }
 
-fn describe_cases(fields: [Field], cases: [Settings]) -> List<Case> {
-  claim describes(result, cases)
+fn describe_cases(
+  fields: [Field],
+  cases: [Settings],
+  kinds: ProofOnly<Map<Text, Kind>>,
+) -> List<Case> {
+  proved require have_no_repeats(fields)
+  proved require every name: Text {
+    kind_in(fields, name) == if splits_on(cases, name) { kinds.get(name) } else { none }
+  }
+
+  claim describes(result, cases) and cases_list_what_remains(result, kinds)
+  claim every case in result { come_from(case.fields, fields) }
 
   names = naming.case_names(cases, flags_first(fields))
   List.filled_by(cases.size, at => Case {
     name: names[at],
-    fields: fields.filter_map(field => field.given(cases[at])),
+    fields: remaining_fields(fields, cases[at]),
     fixed: cases[at],
   })
 }

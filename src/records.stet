@@ -1,6 +1,6 @@
 // Records as data, and what can be wrong with one.
 import ./conditions { are_same }
-import ./descriptions { Kind, remaining }
+import ./descriptions { Kind, kind_of }
 import ./simplifying { Settings }
 
 // A record of the old type. V is whatever the caller keeps a field's value in.
@@ -88,8 +88,4 @@ pub fn field_problems<V: Owned + Copy>(
   stray_flags.map(name => Problem.unexpected_flag(name))
     + stray_values.map(name => Problem.unexpected_value(name))
     + missing.map(name => Problem.missing_value(name))
-}
-
-fn kind_of(name: Str, kinds: Map<Text, Kind>, fixed: Settings) -> Kind? {
-  remaining(try kinds.get(name), fixed.get(name))
 }
