@@ -3,7 +3,7 @@
 
 pub module
 
-import ./src/converting { belongs_to_all, is_unambiguous, stands_for, suits }
+import ./src/converting { belongs_to_all, is_described, is_unambiguous, stands_for, suits }
 import ./src/descriptions { case_count, decides, keeps_types, lists_what_remains }
 import ./src/layouts
 import ./src/records { field_problems, is_well_formed, listed }
@@ -181,7 +181,8 @@ pub fn Design.to_new<V: Owned + Copy>(self, record: Record<V>) -> Value<V> fails
 // Converts a value of the new type to an old record. It only fails if the value doesn't have the
 // cases and fields that the description gives it.
 pub fn Design.to_old<V: Owned + Copy>(self, value: Value<V>) -> Record<V> fails InvalidValue {
-  // Every value of the new type satisfies the original rules.
+  // Every value of the new type is accepted, and satisfies the original rules.
+  claim succeeds == is_described(@description, value)
   claim if succeeds {
     is_well_formed(result.flags, result.values, @kinds) and obeys(@rules, result.fields_on())
   }

@@ -1,6 +1,9 @@
 // Converts between old records and values of the new type.
 import ./conditions { are_same }
-import ./descriptions { Description, Kind, Variant, case_count, decides, have_distinct_names }
+import ./descriptions {
+  Description, Kind, Variant, case_count, decides, have_distinct_names, kind_in, kind_of,
+  lists_what_remains,
+}
 import ./records { Problem, Record, field_problems, is_well_formed, listed }
 import ./simplifying { Settings, agrees, matches, merged }
 
@@ -88,6 +91,34 @@ pub spec fn stands_for<V: Owned + Copy>(
     }
 }
 
+spec fn name_a_case_of_each(description: Description, cases: [Text]) -> Bool {
+  cases.size == description.variants.size and every at, variant in description.variants {
+    any case in variant.cases { case.name == cases[at] }
+  }
+}
+
+// Says that `shared`, or one of these cases, lists a field of this kind.
+spec fn lists(description: Description, cases: [Text], name: Text, kind: Kind) -> Bool {
+  kind_in(description.shared, name) == kind or any at, variant in description.variants {
+    any case in variant.cases {
+      at < cases.size and case.name == cases[at] and kind_in(case.fields, name) == kind
+    }
+  }
+}
+
+// Says that a value is of the type that a user would write out from the description. This goes by
+// the lists of fields alone, and never by what's fixed.
+pub spec fn is_described<V: Owned + Copy>(description: Description, value: Value<V>) -> Bool {
+  name_a_case_of_each(description, value.cases) and every name: Text {
+    is_required = lists(description, value.cases, name, :required)
+    (if value.flags.has(name) { lists(description, value.cases, name, :flag) })
+      and (if value.values.has(name) {
+        is_required or lists(description, value.cases, name, :optional)
+      })
+      and if is_required { value.values.has(name) }
+  }
+}
+
 // The record has to be legal.
 pub fn to_value<V: Owned + Copy>(description: Description, record: Record<V>) -> Value<V> {
   proved require is_unambiguous(description) and agrees(description.fixed, record.fields_on())
@@ -120,7 +151,9 @@ pub fn to_record<V: Owned + Copy>(
   value: Value<V>,
 ) -> Record<V> fails InvalidValue {
   proved require is_unambiguous(description) and suits(description, kinds)
+  proved require lists_what_remains(description, kinds)
   claim never panics
+  claim succeeds == is_described(description, value)
   claim if succeeds {
     is_well_formed(result.flags, result.values, kinds)
       and belongs_to_all(description, value.cases, result.fields_on())
@@ -137,6 +170,12 @@ pub fn to_record<V: Owned + Copy>(
 
   fixed = fixed_by(description, value.cases)
   prove every name, _ in fixed { kinds.get(name) is some(:flag) | some(:optional) }
+  prove every name: Text {
+    every kind: Kind {
+      lists(description, value.cases, name, kind) == (kind_of(name, kinds, fixed) == kind)
+    }
+  }
+
   problems = field_problems(value.flags, value.values, kinds, fixed)
   if not problems.is_empty() { fail :wrong_fields(problems) }
 
@@ -166,6 +205,26 @@ fn fixed_by(description: Description, cases: [Text]) -> Settings fails InvalidVa
 
   claim if succeeds {
     every name: Text { result.has(name) == is_fixed(description, cases, name) }
+  }
+
+  claim succeeds == name_a_case_of_each(description, cases)
+  claim if succeeds {
+    every at, variant in description.variants {
+      every case in variant.cases {
+        every name: Text {
+          if case.name == cases[at] and decides(variant.cases, name) {
+            result.get(name) == case.fixed.get(name)
+          }
+        }
+      }
+    }
+  }
+
+  claim if succeeds {
+    every name: Text {
+      descriptions.is_decided_by_a_variant(description, name)
+        or result.get(name) == description.fixed.get(name)
+    }
   }
 
   expected = description.variants.size
