@@ -3,7 +3,7 @@
 
 pub module
 
-import ./src/converting { belongs_to_all, is_described, is_unambiguous, stands_for, suits }
+import ./src/converting { is_described, is_unambiguous, stands_for, suits }
 import ./src/descriptions { case_count, decides, keeps_types, lists_what_remains }
 import ./src/layouts
 import ./src/records { field_problems, is_well_formed, listed }
@@ -187,9 +187,7 @@ pub fn Design.to_old<V: Owned + Copy>(self, value: Value<V>) -> Record<V> fails 
     is_well_formed(result.flags, result.values, @kinds) and obeys(@rules, result.fields_on())
   }
 
-  claim if succeeds {
-    belongs_to_all(@description, value.cases, result.fields_on())
-  }
+  claim if succeeds { stands_for(@description, value, result, result.fields_on()) }
 
   converting.to_record(@description, @kinds, value)
 }

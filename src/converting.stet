@@ -54,11 +54,11 @@ spec fn is_decided_before(description: Description, at: Int, name: Text) -> Bool
 }
 
 // Says that a record belongs to the case with this name.
-pub spec fn belongs_to(variant: Variant, name: Text, on: SpecSet<Text>) -> Bool {
+spec fn belongs_to(variant: Variant, name: Text, on: SpecSet<Text>) -> Bool {
   any case in variant.cases { case.name == name and agrees(case.fixed, on) }
 }
 
-pub spec fn belongs_to_all(description: Description, cases: [Text], on: SpecSet<Text>) -> Bool {
+spec fn belongs_to_all(description: Description, cases: [Text], on: SpecSet<Text>) -> Bool {
   agrees(description.fixed, on)
     and cases.size == description.variants.size
     and every at, variant in description.variants { belongs_to(variant, cases[at], on) }
@@ -156,7 +156,7 @@ pub fn to_record<V: Owned + Copy>(
   claim succeeds == is_described(description, value)
   claim if succeeds {
     is_well_formed(result.flags, result.values, kinds)
-      and belongs_to_all(description, value.cases, result.fields_on())
+      and stands_for(description, value, result, result.fields_on())
   }
 
   claim every record: Record<V> {
