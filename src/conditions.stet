@@ -18,6 +18,10 @@ pub spec fn is_true(condition: Condition, on: SpecSet<Text>) -> Bool {
   }
 }
 
+pub spec fn can_be_true(condition: Condition) -> Bool {
+  any on: SpecSet<Text> { is_true(condition, on) }
+}
+
 pub spec fn mentions(condition: Condition, name: Text) -> Bool {
   match condition {
     :constant(_) => false

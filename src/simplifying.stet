@@ -11,6 +11,13 @@ pub spec fn agrees(settings: Settings, on: SpecSet<Text>) -> Bool {
   every name, is_on in settings { on.has(name) == is_on }
 }
 
+// The record that agrees with these settings, and is otherwise the same as this one.
+pub spec fn overridden(on: SpecSet<Text>, settings: Settings) -> SpecSet<Text> {
+  claim every name: Text { result.has(name) == (settings.get(name) else on.has(name)) }
+
+  on.union(SpecSet.of(settings.keys())).filter(name => settings.get(name) != false)
+}
+
 pub fn matches(settings: Settings, on: Set<Text>) -> Bool {
   claim every same: SpecSet<Text> {
     if are_same(same, on) { result == agrees(settings, same) }

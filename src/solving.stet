@@ -1,6 +1,10 @@
 // Answers questions about a condition exactly, by searching for a record that satisfies it.
-import ./conditions { Condition, all_of, is_true, mentions }
-import ./simplifying { Settings, agrees, given_one, reduce, requirements }
+import ./conditions {
+  Condition, all_of, can_be_true, is_true, mentions, only_mentioned_fields_matter,
+}
+import ./simplifying { Settings, agrees, given_one, overridden, reduce, requirements }
+
+part proofs/solving
 
 type Group { names: Set<Text>, parts: List<Condition> }
   claim every part in @parts {
@@ -122,22 +126,46 @@ fn join(take first: Group, take second: Group) -> Group {
 // in one would otherwise be tried again for every combination of the others.
 // allow(may-not-terminate): each level fills in a field, so there are no more levels than fields
 pub fn is_possible(condition: Condition) -> Bool {
-  claim every on: SpecSet<Text> {
-    if is_true(condition, on) { result }
+  claim result == can_be_true(condition)
+
+  reduced = reduce(condition)
+  groups = independent_groups(reduced.rest)
+  prove if every group in groups { can_be_true(group) } { can_be_true(condition) } by {
+    independent_groups_fit_together(groups)
+    prove every on: SpecSet<Text> {
+      if is_true(reduced.rest, on) { can_be_true(condition) }
+    } by {
+      only_mentioned_fields_matter(reduced.rest, on, overridden(on, reduced.fixed))
+    }
   }
 
-  independent_groups(reduce(condition).rest).all(group => is_group_possible(group))
+  groups.all(group => is_group_possible(group))
 }
 
 fn is_group_possible(group: Condition) -> Bool {
-  claim every on: SpecSet<Text> {
-    if is_true(group, on) { result }
+  claim result == can_be_true(group)
+
+  if group is :constant(value) {
+    prove is_true(group, SpecSet<Text>()) == value
+    return value
   }
 
-  if group is :constant(value) { return value }
-
   name = most_mentioned(group)
-  is_possible(given_one(group, name, true)) or is_possible(given_one(group, name, false))
+  is_possible_with(group, name, true) or is_possible_with(group, name, false)
+}
+
+fn is_possible_with(condition: Condition, name: Str, is_on: Bool) -> Bool {
+  claim result == any on: SpecSet<Text> { on.has(name) == is_on and is_true(condition, on) }
+
+  rest = given_one(condition, name, is_on)
+  prove every on: SpecSet<Text> {
+    is_true(rest, on)
+      == is_true(condition, if is_on { on.with_key(name) } else { on.without(name) })
+  } by {
+    only_mentioned_fields_matter(rest, on, if is_on { on.with_key(name) } else { on.without(name) })
+  }
+
+  is_possible(rest)
 }
 
 fn most_mentioned(condition: Condition) -> Text {
@@ -178,9 +206,9 @@ pub fn constant_fields(condition: Condition) -> Settings {
   var fixed = reduced.fixed
   for group in independent_groups(reduced.rest) {
     for name in group.names() {
-      if not is_possible(given_one(group, name, true)) {
+      if not is_possible_with(group, name, true) {
         fixed[name] = false
-      } else if not is_possible(given_one(group, name, false)) {
+      } else if not is_possible_with(group, name, false) {
         fixed[name] = true
       }
     }
