@@ -1,6 +1,8 @@
 // Reads the user's rules, and finds those that can't all hold.
 import scan
-import ./conditions { Condition, all_of, is_true, mentions }
+import ./conditions {
+  Condition, all_of, can_be_true, is_true, mentions, only_mentioned_fields_matter,
+}
 import ./descriptions { Kind }
 import ./parser
 import ./simplifying { Settings, given }
@@ -24,13 +26,34 @@ pub spec fn has_required(kinds: Map<Text, Kind>, on: SpecSet<Text>) -> Bool {
   }
 }
 
+// Says that a record with just these fields on is legal.
+pub spec fn is_legal(rules: [Rule], kinds: Map<Text, Kind>, on: SpecSet<Text>) -> Bool {
+  (every name: Text {
+    if on.has(name) { kinds.has(name) }
+  })
+    and has_required(kinds, on)
+    and obeys(rules, on)
+}
+
+pub spec fn allow_a_record(rules: [Rule], kinds: Map<Text, Kind>) -> Bool {
+  any on: SpecSet<Text> { is_legal(rules, kinds, on) }
+}
+
+pub spec fn are_about(rules: [Rule], kinds: Map<Text, Kind>) -> Bool {
+  every name: Text {
+    if is_mentioned(rules, name) { kinds.has(name) }
+  }
+}
+
+// Says that no record satisfies these rules, though one would if any of them were left out.
+pub spec fn is_smallest_conflict(rules: [Rule], kinds: Map<Text, Kind>) -> Bool {
+  not allow_a_record(rules, kinds)
+    and every at in 0..rules.size { allow_a_record(rules.without(at), kinds) }
+}
+
 pub fn parse_rules(texts: [Text], kinds: Map<Text, Kind>) -> List<Rule> fails BadRule {
   claim if succeeds { result.map(rule => rule.text) == texts }
-  claim if succeeds {
-    every name: Text {
-      if is_mentioned(result, name) { kinds.has(name) }
-    }
-  }
+  claim if succeeds { are_about(result, kinds) }
 
   names = Set.of(kinds.keys())
   texts.map(text => {
@@ -68,19 +91,67 @@ pub fn combined(rules: [Rule], kinds: Map<Text, Kind>) -> Condition {
   given(all_of(rules.map(rule => rule.condition)), always_on)
 }
 
-// Returns some rules that no record satisfies, though one would if any of them were left out.
-pub fn conflict(rules: [Rule], kinds: Map<Text, Kind>) -> List<Rule>? {
-  claim every on: SpecSet<Text> {
-    if has_required(kinds, on) and obeys(rules, on) { result is none }
+fn can_be_obeyed(rules: [Rule], kinds: Map<Text, Kind>) -> Bool {
+  proved require are_about(rules, kinds)
+  claim result == allow_a_record(rules, kinds)
+
+  condition = combined(rules, kinds)
+  prove every on: SpecSet<Text> {
+    if is_true(condition, on) { is_legal(rules, kinds, as_record(on, kinds)) }
+  } by {
+    only_mentioned_fields_matter(condition, on, as_record(on, kinds))
   }
 
-  if is_possible(combined(rules, kinds)) { return none }
+  is_possible(condition)
+}
+
+// Turns the required fields on, and drops any that weren't declared.
+pub spec fn as_record(on: SpecSet<Text>, kinds: Map<Text, Kind>) -> SpecSet<Text> {
+  claim every name: Text {
+    result.has(name) == (kinds.has(name) and (on.has(name) or kinds.get(name) is some(:required)))
+  }
+
+  SpecSet.of(kinds.keys()).filter(name => on.has(name) or kinds.get(name) is some(:required))
+}
+
+// Returns some of the rules that conflict, if no record satisfies them all.
+pub fn conflict(rules: [Rule], kinds: Map<Text, Kind>) -> List<Rule>? {
+  proved require are_about(rules, kinds)
+  claim (result is none) == allow_a_record(rules, kinds)
+  claim if result is some(needed) {
+    is_smallest_conflict(needed, kinds) and every rule in needed { rules.has(rule) }
+  }
+
+  if can_be_obeyed(rules, kinds) { return none }
 
   var needed = copy rules
   for at in reverse 0..rules.size {
+    invariant at <= needed.size and are_about(needed, kinds) and not allow_a_record(needed, kinds)
+    invariant every rule in needed { rules.has(rule) }
+    invariant every kept in at..needed.size { allow_a_record(needed.without(kept), kinds) }
+
+    spec before = needed
     rule = needed.remove(at)
-    if is_possible(combined(needed, kinds)) { needed.insert(at, rule) }
+    prove identical(needed, before.without(at))
+    if can_be_obeyed(needed, kinds) {
+      needed.insert(at, rule)
+      prove identical(needed, before)
+    } else {
+      prove every kept in at..needed.size { allow_a_record(needed.without(kept), kinds) } by {
+        fewer_rules_allow_more(before.without(kept + 1), at, kinds)
+        prove identical(before.without(kept + 1).without(at), needed.without(kept))
+      }
+    }
   }
 
   needed
+}
+
+proof fn fewer_rules_allow_more(rules: [Rule], at: Int, kinds: Map<Text, Kind>) {
+  require 0 <= at < rules.size and allow_a_record(rules, kinds)
+  claim allow_a_record(rules.without(at), kinds)
+
+  prove every on: SpecSet<Text> {
+    if is_legal(rules, kinds, on) { is_legal(rules.without(at), kinds, on) }
+  }
 }
