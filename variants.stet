@@ -4,10 +4,12 @@
 pub module
 
 import ./src/converting { is_described, is_unambiguous, stands_for, suits }
-import ./src/descriptions { case_count, decides, keeps_types, lists_what_remains }
+import ./src/descriptions {
+  case_count, decides, have_kinds, have_no_repeats, keeps_types, lists_what_remains,
+}
 import ./src/layouts
 import ./src/records { field_problems, is_well_formed, listed }
-import ./src/rules as ruling { has_required, is_mentioned, obeys }
+import ./src/rules as ruling { allow_a_record, has_required, is_mentioned, obeys }
 import ./src/simplifying { agrees }
 import ./src/splitting
 
@@ -75,6 +77,7 @@ pub type Design {
   }
   claim is_unambiguous(@description) and suits(@description, @kinds)
   claim lists_what_remains(@description, @kinds)
+  claim allow_a_record(@rules, @kinds)
 
 // Works out the variants for a record with these fields. README.md has the language of the rules.
 // Some rules need a number of cases that doubles with each field, which `max_cases` guards against.
@@ -100,13 +103,21 @@ pub fn Design.new(
   // The shared fields, and each case's, are listed once each, with the types that they were given.
   claim if succeeds { keeps_types(result.description, fields) }
 
-  var kinds = Map<Text, Kind>()
-  for at, field in fields {
-    invariant descriptions.have_kinds(fields[..at], kinds)
-
-    if kinds.put(field.name, field.kind) is not none { fail :repeated_field(field.name) }
+  // A design is refused only for the reason that it gives, and is otherwise made of these rules.
+  claim (fails :repeated_field(_)) == not have_no_repeats(fields)
+  claim if fails :too_many_cases(limit) { max_cases == limit }
+  claim if kinds_of(fields) returns kinds {
+    (fails :bad_rule(_, _, _, _)) == (ruling.parse_rules(rules, kinds) fails _)
+      and if ruling.parse_rules(rules, kinds) returns parsed {
+        (fails :contradiction(_)) == not allow_a_record(parsed, kinds)
+          and (if fails :contradiction(texts) {
+            ruling.conflict(parsed, kinds) is some(named) and texts == named.map(rule => rule.text)
+          })
+          and if succeeds { identical(result.rules, parsed) }
+      }
   }
 
+  kinds = kinds_of(fields)
   parsed = ruling.parse_rules(rules, kinds) catch e {
     fail :bad_rule(e.text, e.error.line, e.error.column, e.error.message)
   }
@@ -122,6 +133,23 @@ pub fn Design.new(
 
   description = descriptions.describe(name, fields, layout, proof_only(kinds))
   Design { description, kinds, rules: parsed }
+}
+
+fn kinds_of(fields: [Field]) -> Map<Text, Kind> fails DesignError {
+  claim if have_no_repeats(fields) {
+    succeeds and have_kinds(fields, result) and result.size == fields.size
+  } else {
+    fails :repeated_field(_)
+  }
+
+  var kinds = Map<Text, Kind>()
+  for at, field in fields {
+    invariant have_kinds(fields[..at], kinds)
+
+    if kinds.put(field.name, field.kind) is not none { fail :repeated_field(field.name) }
+  }
+
+  kinds
 }
 
 // Returns all that's wrong with an old record, which is nothing if it's legal.

@@ -29,6 +29,7 @@ pub spec fn share_no_field(variants: [List<Settings>]) -> Bool {
 }
 
 pub fn lay_out(condition: Condition, options: SplitOptions) -> Layout fails TooManyCases {
+  claim if fails error { options.max_cases == error.max_cases }
   claim if succeeds {
     every on: SpecSet<Text> { fits(result, on) == is_true(condition, on) }
   }

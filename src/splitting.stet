@@ -30,6 +30,7 @@ pub spec fn is_split_of(cases: [Settings], condition: Condition) -> Bool {
 // allow(may-not-terminate): each level fills in a field, so there are no more levels than fields
 pub fn split(condition: Condition, options: SplitOptions) -> List<Settings> fails TooManyCases {
   claim if succeeds { is_split_of(result, condition) }
+  claim if fails error { options.max_cases == error.max_cases }
 
   reduced = reduce(condition)
   split_on_best_field(reduced.rest, options).map(case => merged(case, reduced.fixed))
@@ -38,6 +39,7 @@ pub fn split(condition: Condition, options: SplitOptions) -> List<Settings> fail
 fn split_on_best_field(condition: Condition, options: SplitOptions) -> List<Settings>
     fails TooManyCases {
   claim if succeeds { is_split_of(result, condition) }
+  claim if fails error { options.max_cases == error.max_cases }
 
   if condition is :constant(value) {
     return if value { [Settings()] } else { [] }
