@@ -78,6 +78,7 @@ pub type Design {
   claim is_unambiguous(@description) and suits(@description, @kinds)
   claim lists_what_remains(@description, @kinds)
   claim allow_a_record(@rules, @kinds)
+  claim every variant in @description.variants { descriptions.are_well_named(variant.cases) }
 
 // Works out the variants for a record with these fields. README.md has the language of the rules.
 // Some rules need a number of cases that doubles with each field, which `max_cases` guards against.

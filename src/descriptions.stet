@@ -40,6 +40,14 @@ pub spec fn have_distinct_names(cases: [Case]) -> Bool {
   }
 }
 
+pub spec fn settings_of(cases: [Case]) -> [Settings] { cases.map(case => case.fixed) }
+
+pub spec fn are_well_named(cases: [Case]) -> Bool {
+  every case in cases {
+    naming.is_name_for(case.name, case.fixed, settings_of(cases))
+  }
+}
+
 spec fn describes(cases: [Case], settings: [Settings]) -> Bool {
   have_distinct_names(cases)
     and (every on: SpecSet<Text> { case_count(cases, on) == match_count(settings, on) })
@@ -134,6 +142,10 @@ fn Field.given(self, fixed: Settings) -> Field? {
 
 // Lists the names of the fields with the flags first, since a flag is what people name a state by.
 pub fn flags_first(fields: [Field]) -> List<Text> {
+  claim if have_no_repeats(fields) {
+    every field in fields { result.count_of(field.name) == 1 }
+  }
+
   fields.sorted_by(field => field.kind is not :flag).map(field => field.name)
 }
 
@@ -144,6 +156,11 @@ pub fn describe(
   kinds: ProofOnly<Map<Text, Kind>>,
 ) -> Description {
   proved require have_kinds(fields, kinds)
+  proved require every each: Text {
+    if is_in_a_variant(layout, each) { kinds.has(each) }
+  }
+
+  claim every variant in result.variants { are_well_named(variant.cases) }
   claim keeps_types(result, fields) and lists_what_remains(result, kinds)
   claim identical(result.fixed, layout.fixed) and result.variants.size == layout.variants.size
   claim every at, variant in result.variants { describes(variant.cases, layout.variants[at]) }
@@ -195,6 +212,11 @@ fn describe_cases(
     kind_in(fields, name) == if splits_on(cases, name) { kinds.get(name) } else { none }
   }
 
+  proved require every name: Text {
+    if splits_on(cases, name) { kinds.has(name) }
+  }
+
+  claim are_well_named(result)
   claim describes(result, cases) and cases_list_what_remains(result, kinds)
   claim every case in result { come_from(case.fields, fields) }
 

@@ -1,13 +1,14 @@
 // Chooses names for cases and variants.
 import ./simplifying { Settings }
+import ./splitting { splits_on }
 
 // Says that every record of these cases that has the first field on has the second on too.
-spec fn brings(cases: [Settings], first: Text, second: Text) -> Bool {
+pub spec fn brings(cases: [Settings], first: Text, second: Text) -> Bool {
   every case in cases { brings_in(case, first, second) }
 }
 
 // The same for one case. The claim says how to tell that from its settings.
-spec fn brings_in(case: Settings, first: Text, second: Text) -> Bool {
+pub spec fn brings_in(case: Settings, first: Text, second: Text) -> Bool {
   opaque
 
   claim result == (first == second or case.get(first) == false or case.get(second) == true)
@@ -36,20 +37,59 @@ spec fn are_companions(
   }
 }
 
+// Says that a name is these words joined with `_`, or is "plain" if there are none.
+pub spec fn spells(name: Text, words: [Text]) -> Bool {
+  is_form_of(name, if words.is_empty() { "plain" } else { words.join("_") })
+}
+
+// Says that a name is the wanted one, with or without a number after it.
+spec fn is_form_of(name: [u8], wanted: [u8]) -> Bool {
+  name == wanted or any number: Int {
+    number >= 2 and name == wanted + "_" + signed_decimal(number)
+  }
+}
+
+// Says that these words hide nothing that the case turns on, and that none of them is needless.
+pub spec fn are_words_for(words: [Text], case: Settings, cases: [Settings]) -> Bool {
+  (every word in words { case.get(word) == true and words.count_of(word) == 1 })
+    and (every name, is_on in case {
+      if is_on {
+        any word in words { brings(cases, word, name) }
+      }
+    })
+    and every word in words {
+      every other in words { other == word or not brings(cases, other, word) }
+    }
+}
+
+pub spec fn is_name_for(name: Text, case: Settings, cases: [Settings]) -> Bool {
+  any words: List<Text> { spells(name, words) and are_words_for(words, case, cases) }
+}
+
 // Names each case after the fields that it turns on, such as "paid_cancelled". A field that another
 // of them brings is left out, so "shipped" stands for "shipped, paid and tracked". Of two fields
 // that bring each other, the name has the one that's earlier in `preferred`.
 pub fn case_names(cases: [Settings], preferred: [Text]) -> List<Text> {
+  proved require every name: Text {
+    if splits_on(cases, name) { preferred.count_of(name) == 1 }
+  }
+
   claim result.size == cases.size
+  claim every at, name in result { is_name_for(name, cases[at], cases) }
   claim every j, name in result { not result[..j].has(name) }
 
   turned_on = preferred.filter(name => cases.any(case => case.get(name) == true))
   companions = companions_in(cases, turned_on)
   var names = List<Text>()
-  for case in cases {
-    on = turned_on.filter(name => case.get(name) == true)
+  for at, case in cases {
+    invariant names.size == at and every i, name in names { is_name_for(name, cases[i], cases) }
+
+    on = turned_on.filter(field => case.get(field) == true)
     words = name_words(on, companions, proof_only(cases))
-    names.push(unused(if words.is_empty() { "plain" } else { words.join("_") }, names))
+    name = unused(if words.is_empty() { "plain" } else { words.join("_") }, names)
+    prove spells(name, words)
+    prove are_words_for(words, case, cases)
+    names.push(name)
   }
 
   names
@@ -62,7 +102,7 @@ fn name_words(
   cases: ProofOnly<[Settings]>,
 ) -> List<Text> {
   proved require are_companions(companions, cases, on)
-  claim every word in result { on.has(word) }
+  claim every word in result { on.has(word) and result.count_of(word) <= on.count_of(word) }
 
   // A name hides nothing.
   claim every name in on {
@@ -119,9 +159,12 @@ const reserved: List<Text> = ["none", "some"]
 // Returns the wanted name, with a number after it if it's taken or reserved.
 pub fn unused(wanted: Str, taken: [Text]) -> Text {
   claim not taken.has(result) and not reserved.has(result)
+  claim is_form_of(result, wanted)
 
   var name: Text = wanted, number = 1
   while taken.has(name) or reserved.has(name) {
+    invariant number >= 1 and is_form_of(name, wanted)
+
     number += 1
     name = "{wanted}_{number}"
   }
