@@ -8,10 +8,13 @@ import ./src/descriptions {
   case_count, decides, have_kinds, have_no_repeats, keeps_types, lists_what_remains,
 }
 import ./src/layouts
+import ./src/naming
 import ./src/records { field_problems, is_well_formed, listed }
-import ./src/rules as ruling { allow_a_record, has_required, is_mentioned, obeys }
+import ./src/rules as ruling { allow_a_record, has_required, is_legal, is_mentioned, obeys }
 import ./src/simplifying { agrees }
 import ./src/splitting
+
+part src/proofs/variants
 
 pub type Kind = descriptions.Kind
 pub type Field = descriptions.Field
@@ -80,6 +83,31 @@ pub type Design {
   claim allow_a_record(@rules, @kinds)
   claim every variant in @description.variants { descriptions.are_well_named(variant.cases) }
 
+// Says that every legal record that has the first field on has the second on too.
+spec fn Design.brings(self, first: Text, second: Text) -> Bool {
+  every on: SpecSet<Text> {
+    if is_legal(@rules, @kinds, on) and on.has(first) { on.has(second) }
+  }
+}
+
+// Says that these words are fields that the case turns on, that they bring all the others and none
+// that it turns off, and that none of them brings another.
+spec fn Design.are_words_for(self, words: [Text], case: Case) -> Bool {
+  (every word in words { case.fixed.get(word) == true and words.count_of(word) == 1 })
+    and (every name, is_on in case.fixed {
+      is_on == any word in words { @brings(word, name) }
+    })
+    and every word in words {
+      every other in words { other == word or not @brings(other, word) }
+    }
+}
+
+spec fn Design.names_well(self, case: Case) -> Bool {
+  any words: List<Text> {
+    naming.spells(case.name, words) and @are_words_for(words, case)
+  }
+}
+
 // Works out the variants for a record with these fields. README.md has the language of the rules.
 // Some rules need a number of cases that doubles with each field, which `max_cases` guards against.
 pub fn Design.new(
@@ -103,6 +131,12 @@ pub fn Design.new(
 
   // The shared fields, and each case's, are listed once each, with the types that they were given.
   claim if succeeds { keeps_types(result.description, fields) }
+
+  claim if succeeds {
+    every variant in result.description.variants {
+      every case in variant.cases { result.names_well(case) }
+    }
+  }
 
   // A design is refused only for the reason that it gives, and is otherwise made of these rules.
   claim (fails :repeated_field(_)) == not have_no_repeats(fields)
@@ -133,7 +167,14 @@ pub fn Design.new(
   }
 
   description = descriptions.describe(name, fields, layout, proof_only(kinds))
-  Design { description, kinds, rules: parsed }
+  design = Design { description, kinds, rules: parsed }
+  prove every at, variant in design.description.variants {
+    every case in variant.cases { design.names_well(case) }
+  } by {
+    names_follow_the_rules(design, at)
+  }
+
+  design
 }
 
 fn kinds_of(fields: [Field]) -> Map<Text, Kind> fails DesignError {
