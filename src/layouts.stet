@@ -1,7 +1,7 @@
 // Decides which fields are fixed for every record, and which go together in a variant.
 import ./conditions { Condition, is_true, mentions }
 import ./simplifying { Settings, agrees, given }
-import ./solving { are_independent, constant_fields, independent_groups }
+import ./solving { constant_fields, independent_groups }
 import ./splitting { SplitOptions, TooManyCases, match_count, split, splits_on }
 
 pub data Layout { fixed: Settings, variants: List<List<Settings>> }
@@ -53,10 +53,7 @@ pub fn lay_out(condition: Condition, options: SplitOptions) -> Layout fails TooM
   // These come out first, since two groups that only share a constant field are independent.
   fixed = constant_fields(condition)
 
-  var groups = independent_groups(given(condition, fixed))
-  groups.sort_by(group => first_position(group, options.preferred))
-  prove are_independent(groups)
-
+  groups = independent_groups(given(condition, fixed))
   var variants = List<List<Settings>>()
   for at, group in groups {
     invariant every on: SpecSet<Text> {
@@ -77,12 +74,13 @@ pub fn lay_out(condition: Condition, options: SplitOptions) -> Layout fails TooM
     if not allows_anything { variants.push(simplest_first(cases)) }
   }
 
+  // The groups can't be sorted instead, since one may mention a field that it isn't split on.
+  variants.sort_by(cases => first_position(cases, options.preferred))
   Layout { fixed, variants }
 }
 
-fn first_position(group: Condition, preferred: [Text]) -> Int {
-  names = group.names()
-  preferred.find_where(name => names.has(name)) else preferred.size
+fn first_position(cases: [Settings], preferred: [Text]) -> Int {
+  preferred.find_where(name => cases.any(case => case.has(name))) else preferred.size
 }
 
 fn simplest_first(take cases: List<Settings>) -> List<Settings> {

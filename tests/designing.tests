@@ -94,3 +94,9 @@ test "a rule that's nested as deeply as it may be is designed" {
     == Design.new("T", fields, ["a and (b or x)"]).description
   expect refusal(["({rule})"]).starts_with("the rule is nested too deeply")
 }
+
+test "a flag that makes no difference doesn't move a variant forward" {
+  rules: List<Text> = ["(x or y) or (x and a)", "b exactly when z"]
+  found = Design.new("T", fields + [optional("z", "Text")], rules).description.variants
+  expect found.map(variant => variant.name) == ["b_state", "x_state"]
+}

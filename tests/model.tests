@@ -1,7 +1,9 @@
 // Checks the spec's promises on random designs, by trying every record and every value. The rules
 // are judged by the plain model in model_rules.tests.
 import random
-import variants { Case, Description, Design, Field, Record, Value, flag, optional, required }
+import variants {
+  Case, Description, Design, Field, Problem, Record, Value, Variant, flag, optional, required,
+}
 import ./model_rules { Rule, every_record, random_names, random_rule }
 
 fn random_field(edit rng: random.Rng, name: Str) -> Field {
@@ -34,35 +36,78 @@ fn brings(legal: [Record<Text>], first: Str, second: Str) -> Bool {
   legal.all(record => Rule.if_then(:on(first), :on(second)).is_true(record))
 }
 
-// The name that README.md gives a case, worked out from the legal records.
-fn model_name(case: Case, fields: [Field], legal: [Record<Text>]) -> Text {
+fn flags_first(fields: [Field]) -> List<Text> {
   flags = fields.filter(field => field.kind is :flag)
   others = fields.filter(field => field.kind is not :flag)
-  on = (flags + others).map(field => field.name).filter(name => case.fixed.get(name) == true)
-  if on.is_empty() { return "plain" }
-
-  var kept = List<Text>()
-  for name in on {
-    bringers = on.filter(other => brings(legal, other, name))
-    if bringers.all(other => brings(legal, name, other)) and bringers[0] == name { kept.push(name) }
-  }
-
-  kept.join("_")
+  (flags + others).map(field => field.name)
 }
 
-fn check_name(case: Case, fields: [Field], legal: [Record<Text>]) {
-  // No field here has a `_` in its own name.
-  words = case.name.split('_').filter(word => word != "plain")
+// The words that README.md gives a case's name, worked out from the legal records.
+fn model_words(case: Case, fields: [Field], legal: [Record<Text>]) -> List<Text> {
+  on = flags_first(fields).filter(name => case.fixed.get(name) == true)
+  on.filter(name => {
+    bringers = on.filter(other => brings(legal, other, name))
+    bringers.all(other => brings(legal, name, other)) and bringers[0] == name
+  })
+}
 
-  // The name hides nothing that the case turns on, and suggests nothing that it turns off.
-  for name, is_on in case.fixed { expect is_on == words.any(word => brings(legal, word, name)) }
+fn numbered(wanted: Text, taken: [Text]) -> Text {
+  choices = [wanted] + List.filled_by(taken.size, at => "{wanted}_{at + 2}")
+  choices.first_where(choice => not taken.has(choice)) else panic("there's one choice to spare")
+}
 
-  // No word is needless.
-  for word in words {
-    expect not words.any(other => other != word and brings(legal, other, word))
+fn check_names(variant: Variant, fields: [Field], legal: [Record<Text>]) {
+  var taken: List<Text> = ["none", "some"]
+  for case in variant.cases {
+    words = model_words(case, fields, legal)
+
+    // The name hides nothing that the case turns on, and suggests nothing that it turns off.
+    for name, is_on in case.fixed { expect is_on == words.any(word => brings(legal, word, name)) }
+
+    // No word is needless.
+    for word in words {
+      expect not words.any(other => other != word and brings(legal, other, word))
+    }
+
+    expect case.name == numbered(if words.is_empty() { "plain" } else { words.join("_") }, taken)
+    taken.push(case.name)
   }
+}
 
-  expect case.name == model_name(case, fields, legal)
+fn is_split_on(variant: Variant, name: Str) -> Bool {
+  variant.cases.any(case => case.fixed.has(name))
+}
+
+// The order and the names that NOTES.md gives the variants, and the order of their cases.
+fn check_variants(variants: [Variant], fields: [Field]) {
+  names = flags_first(fields)
+  firsts = variants.filter_map(variant => names.find_where(name => is_split_on(variant, name)))
+  expect firsts.size == variants.size and firsts.is_sorted()
+
+  var taken = copy names
+  for at, variant in variants {
+    wanted = if variants.size == 1 { "state" } else { "{names[firsts[at]]}_state" }
+    expect variant.name == numbered(wanted, taken)
+    taken.push(variant.name)
+    expect variant.cases.map(case => case.fixed.count((_, is_on) => is_on)).is_sorted()
+  }
+}
+
+// A field is in a variant just if it varies, and switching it can make a legal record illegal.
+fn check_factoring(description: Description, field: Field, legal: [Record<Text>]) {
+  with_field = legal.filter(record => Rule.on(field.name).is_true(record))
+  varies = 0 < with_field.size < legal.size
+  is_free = with_field.size * 2 == legal.size
+    and with_field.all(record => legal.has(without(record, field.name)))
+  expect description.variants.count(variant => is_split_on(variant, field.name))
+    == Int(varies and not is_free)
+  expect description.fixed.has(field.name) == (not varies and field.kind is not :required)
+}
+
+fn without(take record: Record<Text>, name: Str) -> Record<Text> {
+  record.flags.swap_remove(name)
+  _ = record.values.swap_remove(name)
+  record
 }
 
 fn check_design(edit rng: random.Rng, fields: List<Field>, rules: [Rule]) {
@@ -91,16 +136,20 @@ fn check_design(edit rng: random.Rng, fields: List<Field>, rules: [Rule]) {
 
   reported = design.report(records).map(misfit => records[misfit.index])
   expect reported == records.filter(record => not legal.has(record))
-  for record in reported { expect design.to_new(record) fails _ }
+  for record in reported {
+    broken = List.filled_by(rules.size, at => at).filter(at => not rules[at].is_true(record))
+    expect design.problems(record) == broken.map(at => Problem.broken_rule(texts[at]))
+    expect design.to_new(record) fails _
+  }
 
   for field in fields {
     is_mentioned = rules.any(rule => rule.mentions(field.name))
     expect is_mentioned or design.description.shared.has(field)
+    check_factoring(design.description, field, legal)
   }
 
-  for variant in design.description.variants {
-    for case in variant.cases { check_name(case, fields, legal) }
-  }
+  check_variants(design.description.variants, fields)
+  for variant in design.description.variants { check_names(variant, fields, legal) }
 }
 
 test "a design keeps the spec's promises" (seed: u64) {
@@ -122,6 +171,23 @@ test "so does one whose fields mostly need each other" (seed: u64) {
     })
 
     rules = needs + [random_rule(edit rng, fields, 2)]
+    check_design(edit rng, fields, rules)
+  }
+}
+
+test "so does one with several variants, whose fields have the names that those would get" (
+  seed: u64,
+) {
+  var rng = random.new(seed)
+  var names: List<Text> = [
+    "a", "b", "a_b", "b_a", "plain", "plain_2", "none", "some", "state", "a_state", "b_state",
+  ]
+  for _ in 0..5 {
+    rng.shuffle(edit names)
+    fields = names[..7].map(name => random_field(edit rng, name))
+    var mixed = copy fields
+    rng.shuffle(edit mixed)
+    rules = mixed.chunks(3 + rng.below(5)).map(group => random_rule(edit rng, group, 3))
     check_design(edit rng, fields, rules)
   }
 }
