@@ -148,6 +148,11 @@ fn check_design(edit rng: random.Rng, fields: List<Field>, rules: [Rule]) {
     check_factoring(design.description, field, legal)
   }
 
+  if design.description.variants.map(variant => variant.cases.size).max() is some(most) {
+    expect Design.new("T", fields, texts, max_cases: most).description == design.description
+    expect Design.new("T", fields, texts, max_cases: most - 1) fails :too_many_cases(_)
+  }
+
   check_variants(design.description.variants, fields)
   for variant in design.description.variants { check_names(variant, fields, legal) }
 }
