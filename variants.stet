@@ -80,7 +80,9 @@ pub type Design {
   }
   claim is_unambiguous(@description) and suits(@description, @kinds)
   claim lists_what_remains(@description, @kinds)
+  // Some record is legal, so the claims about the legal ones aren't empty.
   claim allow_a_record(@rules, @kinds)
+  // This judges a name by its variant's cases. Design.new claims the same of the legal records.
   claim every variant in @description.variants { descriptions.are_well_named(variant.cases) }
 
 // Says that every legal record that has the first field on has the second on too.
@@ -132,6 +134,7 @@ pub fn Design.new(
   // The shared fields, and each case's, are listed once each, with the types that they were given.
   claim if succeeds { keeps_types(result.description, fields) }
 
+  // A case's name hides nothing, and has no needless field.
   claim if succeeds {
     every variant in result.description.variants {
       every case in variant.cases { result.names_well(case) }
