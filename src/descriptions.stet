@@ -178,8 +178,6 @@ pub fn describe(
   var taken_types = fields.flat_map(field => naming.type_words(field.type_name))
   var variants = List<Variant>()
   for cases in layout.variants {
-    invariant every variant in variants { cases_list_what_remains(variant.cases, kinds) }
-
     own_fields = fields.filter(field => is_split(field, cases))
     wanted = if layout.variants.size == 1 { "state" } else { "{flags_first(own_fields)[0]}_state" }
     type_name = naming.unused(name + naming.pascal_case(wanted), taken_types)

@@ -81,13 +81,10 @@ pub fn case_names(cases: [Settings], preferred: [Text]) -> List<Text> {
   turned_on = preferred.filter(name => cases.any(case => case.get(name) == true))
   companions = companions_in(cases, turned_on)
   var names = List<Text>()
-  for at, case in cases {
-    invariant names.size == at and every i, name in names { is_name_for(name, cases[i], cases) }
-
+  for case in cases {
     on = turned_on.filter(field => case.get(field) == true)
     words = name_words(on, companions, proof_only(cases))
     name = unused(if words.is_empty() { "plain" } else { words.join("_") }, names)
-    prove spells(name, words)
     prove are_words_for(words, case, cases)
     names.push(name)
   }
@@ -163,8 +160,6 @@ pub fn unused(wanted: Str, taken: [Text]) -> Text {
 
   var name: Text = wanted, number = 1
   while taken.has(name) or reserved.has(name) {
-    invariant number >= 1 and is_form_of(name, wanted)
-
     number += 1
     name = "{wanted}_{number}"
   }

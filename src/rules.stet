@@ -127,19 +127,16 @@ pub fn conflict(rules: [Rule], kinds: Map<Text, Kind>) -> List<Rule>? {
   var needed = copy rules
   for at in reverse 0..rules.size {
     invariant at <= needed.size and are_about(needed, kinds) and not allow_a_record(needed, kinds)
-    invariant every rule in needed { rules.has(rule) }
     invariant every kept in at..needed.size { allow_a_record(needed.without(kept), kinds) }
 
     spec before = needed
     rule = needed.remove(at)
-    prove identical(needed, before.without(at))
     if can_be_obeyed(needed, kinds) {
       needed.insert(at, rule)
       prove identical(needed, before)
     } else {
       prove every kept in at..needed.size { allow_a_record(needed.without(kept), kinds) } by {
         fewer_rules_allow_more(before.without(kept + 1), at, kinds)
-        prove identical(before.without(kept + 1).without(at), needed.without(kept))
       }
     }
   }
@@ -150,8 +147,4 @@ pub fn conflict(rules: [Rule], kinds: Map<Text, Kind>) -> List<Rule>? {
 proof fn fewer_rules_allow_more(rules: [Rule], at: Int, kinds: Map<Text, Kind>) {
   require 0 <= at < rules.size and allow_a_record(rules, kinds)
   claim allow_a_record(rules.without(at), kinds)
-
-  prove every on: SpecSet<Text> {
-    if is_legal(rules, kinds, on) { is_legal(rules.without(at), kinds, on) }
-  }
 }

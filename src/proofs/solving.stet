@@ -42,5 +42,6 @@ proof fn splice(groups: [Condition], first: SpecSet<Text>, second: SpecSet<Text>
     only_mentioned_fields_matter(group, spliced, if at == groups.size - 1 { second } else { first })
   }
 
+  // This is the record that the claim says exists.
   prove are_true(groups, spliced)
 }

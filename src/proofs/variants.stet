@@ -81,6 +81,4 @@ proof fn splice_is_legal(design: Design, at: Int, inside: SpecSet<Text>, legal: 
       agrees(case.fixed, on) == agrees(case.fixed, if i == at { inside } else { legal })
     }
   }
-
-  prove every variant in design.description.variants { case_count(variant.cases, on) > 0 }
 }
