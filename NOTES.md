@@ -21,6 +21,8 @@
 6. A case's name hides nothing: each field that the case turns on is in its name, or is brought by a
    field that is. README.md says what "brings" means.
 7. No field in a name is brought by another field in that name.
+8. `to_old` accepts just the values that the `shared` fields and the cases' `fields` describe.
+9. A contradiction is reported exactly when no record is legal.
 
 ## Other rules
 - Of two equally informative fields, a flag is split on before an optional field, and then the one

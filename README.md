@@ -79,9 +79,9 @@ inside another needs parentheses. Nesting is limited to 500 levels.
 |-|-|
 | `Design.new(name, fields, rules)` | Works out the variants. It fails for a repeated field, a rule that it can't read, or rules that no record satisfies, and then names those that conflict. |
 | `design.description` | The `shared` fields and the `variants`, as data. Each case has its `name`, the `fields` that it holds, and the old fields that it has `fixed` as on or off. |
-| `design.description.declarations()` | The same, as Stet's type declarations. They compile if your names are valid there. |
+| `design.description.declarations()` | The same, as Stet's type declarations. They compile if your names are valid there, as `Paid` and `u8` aren't. |
 | `design.to_new(record)` | Converts an old record, or fails with all that's wrong with it. |
-| `design.to_old(value)` | Converts a value back. It fails if the value doesn't have its cases' fields. |
+| `design.to_old(value)` | Converts a value back. It fails if the value doesn't have just the shared fields and its cases'. |
 | `design.report(records)` | Lists each record that fits no case, with its position and problems. |
 | `design.problems(record)` | The same for one record, for when they don't all fit in memory. |
 
@@ -124,21 +124,32 @@ For any fields and any rules, once the rules have been read from their text:
 
 - Every legal record belongs to exactly one case of each variant.
 - `to_new` accepts exactly the legal records, and `to_old` gives each of them back unchanged.
-- Whatever `to_old` returns satisfies the rules, though it never looks at them.
+- `to_old` accepts exactly the values that the description lists: those that name a case of each
+  variant, and have the `shared` fields and those cases' `fields`. What it returns satisfies the
+  rules, though it never looks at them, and `to_new` turns that into the same value again.
+- None of those lists has a field twice, or changes its `type_name`.
 - A field that no rule mentions never causes a split, and is shared just as it was declared.
 - The report lists each illegal record once, and no other.
-- Of the fields that a case's name starts from, each is kept or is brought by one that's kept, and no
-  kept field brings another. The proof judges "brings" by the records that fit the variant's cases.
+- `Design.new` reports a contradiction exactly when no record is legal. The rules that it names
+  conflict by themselves, and wouldn't if any one were left out. Its only other refusals are for a
+  repeated field, for a rule that it can't read, and for too many cases if you gave `max_cases`.
+- A case's name is some of the fields that it turns on, joined with `_`, or `plain` for none, and may
+  have a number after it. Those fields bring all the others that it turns on, and none that it turns
+  off, and none of them brings another. No two cases of a variant have the same name.
 
 The converters are generic, and their proofs are checked for values of Text and of the demo's type.
-The proofs cover calls that return, and it isn't proved that `Design.new` does.
+The round trips are in proved.stet, and are checked for Text. The proofs cover calls that return, and
+it isn't proved that `Design.new` does. Nothing above relies on a check of the answer at run time.
 
-These are only tested, many by trying every record and value of random designs against a plain model:
+These are only tested, most by trying every record and value of random designs against a plain model:
 
-- Reading a rule's text, and refusing only the designs that should be refused.
-- The `fields` that each case lists, the other `shared` fields, and the printed declarations. So it's
-  tested that `to_old` accepts every value that those describe, and that it converts forward again.
-- The choice of splits, and that none is on a field that makes no difference.
-- The rest of naming: listing the fields that a name starts from, keeping the first of those that
-  bring each other, joining and numbering, and that the legal records give the same "brings".
-- Which problems a report gives for a record.
+- Reading a rule's text. Random rules use all the wordings, with and without quotes and parentheses.
+  Rules with a slip in them are compared with a second reader.
+- The printed declarations. test/declarations.sh compiles those of over 200 designs, which have
+  several variants, keywords for names, or names that clash with each other or with a field's type.
+- The choice of splits, that none is on a field that makes no difference, which of the mentioned
+  fields are factored out, and that `max_cases` refuses just the designs that are over it.
+- The rest of naming: which of the fields that bring each other stays, the order of a name's fields,
+  and when a name gets a number and which. So are the variants' names, and the order of variants and
+  of cases.
+- Which problems a report gives for a record, and the reason that `to_old` gives for a refusal.
