@@ -8,7 +8,7 @@ pub spec fn brings(cases: [Settings], first: Text, second: Text) -> Bool {
 }
 
 // The same for one case. The claim says how to tell that from its settings.
-pub spec fn brings_in(case: Settings, first: Text, second: Text) -> Bool {
+spec fn brings_in(case: Settings, first: Text, second: Text) -> Bool {
   opaque
 
   claim result == (first == second or case.get(first) == false or case.get(second) == true)
