@@ -1,22 +1,41 @@
 #!/bin/sh
-# Adds the package to a new program as README.md says to, and releases that program. It runs in the
-# package's folder.
+# Adds the package to a new project as README.md says to, and releases programs there. The package's
+# own proofs don't show that this works. It runs in the package's folder.
 set -eu
 
 package=$PWD
-program=$(mktemp -d)
-trap 'rm -rf "$program"' EXIT
+scratch=$(mktemp -d)
+trap 'rm -rf "$scratch"' EXIT
 
 # Prints README.md's block of code in this language.
 readme_block() {
   sed -n "/^\`\`\`$1\$/,/^\`\`\`\$/p" "$package/README.md" | sed '1d;$d'
 }
 
-cd "$program"
-stet new example tool empty
-cd example
+# Releases the program that's on standard input.
+release() {
+  sed 's|^import variants|import local/variants|' > src/main.stet
+  stet release > ../report || { cat ../report; exit 1; }
+}
+
+# A program that claims nothing is given none of the package's proofs to do, so none can stop it.
+expect_no_proofs() {
+  if grep '^Proved' ../report; then exit 1; fi
+}
+
+cd "$scratch"
+stet new program tool empty
+cd program
 stet add "$package" local/variants
-readme_block stet > src/main.stet
+
+readme_block stet | release
+expect_no_proofs
 readme_block text > ../expected
-stet release
 out/main | diff ../expected -
+
+# The demo makes every call.
+release < "$package/demo/main.stet"
+expect_no_proofs
+
+release < "$package/tests/relying/main.stet"
+grep -q '^Proved' ../report
