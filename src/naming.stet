@@ -11,6 +11,8 @@ pub spec fn brings(cases: [Settings], first: Text, second: Text) -> Bool {
 spec fn brings_in(case: Settings, first: Text, second: Text) -> Bool {
   opaque
 
+  // Stet infers this limit here, but not when it proves the claim again in an importer's project.
+  require first.size <= Size.max_items()
   claim result == (first == second or case.get(first) == false or case.get(second) == true)
 
   // Of the case's records with the first field on, this has the fewest others on.

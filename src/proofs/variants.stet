@@ -35,8 +35,19 @@ proof fn brings_alike(design: Design, at: Int, first: Text, second: Text) {
   claim design.brings(first, second)
     == naming.brings(descriptions.settings_of(cases), first, second)
 
-  prove if naming.brings(descriptions.settings_of(cases), first, second) {
-    design.brings(first, second)
+  prove every on: SpecSet<Text> {
+    if naming.brings(descriptions.settings_of(cases), first, second)
+        and is_legal(design.rules, design.kinds, on)
+        and on.has(first) {
+      on.has(second)
+    }
+  } by {
+    prove case_count(cases, on) == 1
+    prove every i, case in cases {
+      if agrees(case.fixed, on) { on.has(second) }
+    } by {
+      prove identical(descriptions.settings_of(cases)[i], case.fixed)
+    }
   }
 
   prove every legal: SpecSet<Text> {
