@@ -3,19 +3,15 @@
 
 pub module
 
-import ./src/converting { is_described, is_unambiguous, stands_for, suits }
-import ./src/descriptions {
-  case_count, decides, have_kinds, have_no_repeats, keeps_types, lists_what_remains,
-}
-import ./src/layouts
-import ./src/naming
-import ./src/records { field_problems, is_well_formed, listed }
-import ./src/rules as ruling { allow_a_record, has_required, is_legal, is_mentioned, obeys }
-import ./src/simplifying { agrees }
-import ./src/splitting
+import ./src/converting
+import ./src/descriptions
+import ./src/designing
+import ./src/records
 
-part src/proofs/variants
-
+pub type Design = designing.Design
+pub type DesignError = designing.DesignError
+pub type Misfit = designing.Misfit
+pub type IllegalRecord = designing.IllegalRecord
 pub type Kind = descriptions.Kind
 pub type Field = descriptions.Field
 pub type Description = descriptions.Description
@@ -34,233 +30,3 @@ pub fn optional(name: Str, type_name: Str) -> Field { Field { name, kind: :optio
 
 // A field of the old record that always has a value.
 pub fn required(name: Str, type_name: Str) -> Field { Field { name, kind: :required, type_name } }
-
-pub type DesignError =
-  | repeated_field(Text)
-  | bad_rule(rule: Text, line: Int, column: Int, message: Text)
-  | contradiction(rules: List<Text>)  // No record is legal, and each of these plays a part in that.
-  | too_many_cases(max_cases: Int)
-
-DesignError is Shown {
-  fn text(self) -> Text {
-    match self {
-      :repeated_field(name) => "there are two fields named {name}"
-      :bad_rule(rule, line, column, message) => "{message}, at {line}:{column} of the rule: {rule}"
-      :contradiction(rules) => "no record can satisfy these rules: {rules.join("; ")}"
-      :too_many_cases(max_cases) =>
-        "a variant needs more cases than max_cases, which is {max_cases}"
-    }
-  }
-}
-
-// The variants that replace an old record.
-pub type Design {
-  pub readonly description: Description,
-  kinds: Map<Text, Kind>,
-  rules: List<ruling.Rule>,
-}
-  // A record obeys the rules exactly when it has what's fixed, and belongs to a case of each
-  // variant.
-  claim every on: SpecSet<Text> {
-    if has_required(@kinds, on) {
-      obeys(@rules, on)
-        == (agrees(@description.fixed, on)
-          and every variant in @description.variants { case_count(variant.cases, on) == 1 })
-    }
-  }
-  // No record belongs to two cases of a variant.
-  claim every variant in @description.variants {
-    every on: SpecSet<Text> { case_count(variant.cases, on) <= 1 }
-  }
-  // A field that no rule mentions never causes a split.
-  claim every variant in @description.variants {
-    every name: Text {
-      if decides(variant.cases, name) { is_mentioned(@rules, name) }
-    }
-  }
-  claim is_unambiguous(@description) and suits(@description, @kinds)
-  claim lists_what_remains(@description, @kinds)
-  // Some record is legal, so the claims about the legal ones aren't empty.
-  claim allow_a_record(@rules, @kinds)
-  // This judges a name by its variant's cases. Design.new claims the same of the legal records.
-  claim every variant in @description.variants { descriptions.are_well_named(variant.cases) }
-
-// Says that every legal record that has the first field on has the second on too.
-spec fn Design.brings(self, first: Text, second: Text) -> Bool {
-  every on: SpecSet<Text> {
-    if is_legal(@rules, @kinds, on) and on.has(first) { on.has(second) }
-  }
-}
-
-// Says that these words are fields that the case turns on, that they bring all the others and none
-// that it turns off, and that none of them brings another.
-spec fn Design.are_words_for(self, words: [Text], case: Case) -> Bool {
-  (every word in words { case.fixed.get(word) == true and words.count_of(word) == 1 })
-    and (every name, is_on in case.fixed {
-      is_on == any word in words { @brings(word, name) }
-    })
-    and every word in words {
-      every other in words { other == word or not @brings(other, word) }
-    }
-}
-
-spec fn Design.names_well(self, case: Case) -> Bool {
-  any words: List<Text> {
-    naming.spells(case.name, words) and @are_words_for(words, case)
-  }
-}
-
-// Works out the variants for a record with these fields. README.md has the language of the rules.
-// Some rules need a number of cases that doubles with each field, which `max_cases` guards against.
-pub fn Design.new(
-  name: Str,
-  fields: List<Field>,
-  rules: List<Text>,
-  max_cases: Int? = none,
-) -> Design fails DesignError {
-  claim if succeeds { result.rules.map(rule => rule.text) == rules }
-  claim if succeeds {
-    result.kinds.size == fields.size
-      and every field in fields { result.kinds.get(field.name) == field.kind }
-  }
-
-  // A field that no rule mentions is shared by all the cases, just as it was declared.
-  claim if succeeds {
-    every field in fields {
-      is_mentioned(result.rules, field.name) or result.description.shared.has(field)
-    }
-  }
-
-  // The shared fields, and each case's, are listed once each, with the types that they were given.
-  claim if succeeds { keeps_types(result.description, fields) }
-
-  // A case's name hides nothing, and has no needless field.
-  claim if succeeds {
-    every variant in result.description.variants {
-      every case in variant.cases { result.names_well(case) }
-    }
-  }
-
-  // A design is refused only for the reason that it gives, and is otherwise made of these rules.
-  claim (fails :repeated_field(_)) == not have_no_repeats(fields)
-  claim if fails :too_many_cases(limit) { max_cases == limit }
-  claim if kinds_of(fields) returns kinds {
-    (fails :bad_rule(_, _, _, _)) == (ruling.parse_rules(rules, kinds) fails _)
-      and if ruling.parse_rules(rules, kinds) returns parsed {
-        (fails :contradiction(_)) == not allow_a_record(parsed, kinds)
-          and (if fails :contradiction(texts) {
-            ruling.conflict(parsed, kinds) is some(named) and texts == named.map(rule => rule.text)
-          })
-          and if succeeds { identical(result.rules, parsed) }
-      }
-  }
-
-  kinds = kinds_of(fields)
-  parsed = ruling.parse_rules(rules, kinds) catch e {
-    fail :bad_rule(e.text, e.error.line, e.error.column, e.error.message)
-  }
-
-  if ruling.conflict(parsed, kinds) is some(conflict) {
-    fail :contradiction(conflict.map(rule => rule.text))
-  }
-
-  options = splitting.SplitOptions { preferred: descriptions.flags_first(fields), max_cases }
-  layout = layouts.lay_out(ruling.combined(parsed, kinds), options) catch e {
-    fail :too_many_cases(e.max_cases)
-  }
-
-  description = descriptions.describe(name, fields, layout, proof_only(kinds))
-  design = Design { description, kinds, rules: parsed }
-  prove every at, variant in design.description.variants {
-    every case in variant.cases { design.names_well(case) }
-  } by {
-    names_follow_the_rules(design, at)
-  }
-
-  design
-}
-
-fn kinds_of(fields: [Field]) -> Map<Text, Kind> fails DesignError {
-  claim if have_no_repeats(fields) {
-    succeeds and have_kinds(fields, result) and result.size == fields.size
-  } else {
-    fails :repeated_field(_)
-  }
-
-  var kinds = Map<Text, Kind>()
-  for at, field in fields {
-    invariant have_kinds(fields[..at], kinds)
-
-    if kinds.put(field.name, field.kind) is not none { fail :repeated_field(field.name) }
-  }
-
-  kinds
-}
-
-// Returns all that's wrong with an old record, which is nothing if it's legal.
-pub fn Design.problems<V: Owned + Copy>(self, record: Record<V>) -> List<Problem> {
-  claim result.is_empty()
-    == (is_well_formed(record.flags, record.values, @kinds) and obeys(@rules, record.fields_on()))
-
-  on = record.on()
-  broken = @rules.filter(rule => not rule.condition.holds(on))
-  field_problems(record.flags, record.values, @kinds, Map())
-    + broken.map(rule => Problem.broken_rule(rule.text))
-}
-
-// A record that fits no case. Its index is its position in the list that was checked, from 0.
-pub data Misfit { index: Size, problems: List<Problem> }
-
-Misfit is Shown {
-  fn text(self) -> Text { "record {@index} {listed(@problems)}" }
-}
-
-// Lists the records that fit no case, in order.
-pub fn Design.report<V: Owned + Copy>(self, existing: [Record<V>]) -> List<Misfit> {
-  claim every index, record in existing {
-    result.count(misfit => misfit.index == index)
-      == if @problems(record).is_empty() { 0 } else { 1 }
-  }
-
-  claim every misfit in result {
-    misfit.index < existing.size and misfit.problems == @problems(existing[misfit.index])
-  }
-
-  var misfits = List<Misfit>()
-  for index, record in existing {
-    problems = @problems(record)
-    if not problems.is_empty() { misfits.push(Misfit { index, problems }) }
-  }
-
-  misfits
-}
-
-pub data IllegalRecord { problems: List<Problem> }
-
-IllegalRecord is Shown {
-  fn text(self) -> Text { "the record {listed(@problems)}" }
-}
-
-// Converts an old record to a value of the new type.
-pub fn Design.to_new<V: Owned + Copy>(self, record: Record<V>) -> Value<V> fails IllegalRecord {
-  claim succeeds == @problems(record).is_empty()
-  claim if succeeds { stands_for(@description, result, record, record.fields_on()) }
-
-  problems = @problems(record)
-  if not problems.is_empty() { fail IllegalRecord { problems } }
-  converting.to_value(@description, record)
-}
-
-// Converts a value of the new type to an old record. It only fails if the value doesn't have the
-// cases and fields that the description gives it.
-pub fn Design.to_old<V: Owned + Copy>(self, value: Value<V>) -> Record<V> fails InvalidValue {
-  // Every value of the new type is accepted, and satisfies the original rules.
-  claim succeeds == is_described(@description, value)
-  claim if succeeds {
-    is_well_formed(result.flags, result.values, @kinds) and obeys(@rules, result.fields_on())
-  }
-
-  claim if succeeds { stands_for(@description, value, result, result.fields_on()) }
-
-  converting.to_record(@description, @kinds, value)
-}

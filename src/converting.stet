@@ -120,7 +120,7 @@ pub spec fn is_described<V: Owned + Copy>(description: Description, value: Value
 }
 
 // The record has to be legal.
-pub fn to_value<V: Owned + Copy>(description: Description, record: Record<V>) -> Value<V> {
+internal fn to_value<V: Owned + Copy>(description: Description, record: Record<V>) -> Value<V> {
   proved require is_unambiguous(description) and agrees(description.fixed, record.fields_on())
   proved require every variant in description.variants {
     case_count(variant.cases, record.fields_on()) > 0
@@ -145,7 +145,7 @@ fn matching_case(variant: Variant, on: Set<Text>) -> Text {
 }
 
 // This never looks at the rules. A value that has the fields of its cases can't break them.
-pub fn to_record<V: Owned + Copy>(
+internal fn to_record<V: Owned + Copy>(
   description: Description,
   kinds: Map<Text, Kind>,
   value: Value<V>,

@@ -149,7 +149,7 @@ pub fn flags_first(fields: [Field]) -> List<Text> {
   fields.sorted_by(field => field.kind is not :flag).map(field => field.name)
 }
 
-pub fn describe(
+internal fn describe(
   name: Str,
   fields: [Field],
   layout: Layout,

@@ -71,7 +71,7 @@ pub spec fn is_name_for(name: Text, case: Settings, cases: [Settings]) -> Bool {
 // Names each case after the fields that it turns on, such as "paid_cancelled". A field that another
 // of them brings is left out, so "shipped" stands for "shipped, paid and tracked". Of two fields
 // that bring each other, the name has the one that's earlier in `preferred`.
-pub fn case_names(cases: [Settings], preferred: [Text]) -> List<Text> {
+internal fn case_names(cases: [Settings], preferred: [Text]) -> List<Text> {
   proved require every name: Text {
     if splits_on(cases, name) { preferred.count_of(name) == 1 }
   }

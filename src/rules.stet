@@ -115,7 +115,7 @@ pub spec fn as_record(on: SpecSet<Text>, kinds: Map<Text, Kind>) -> SpecSet<Text
 }
 
 // Returns some of the rules that conflict, if no record satisfies them all.
-pub fn conflict(rules: [Rule], kinds: Map<Text, Kind>) -> List<Rule>? {
+internal fn conflict(rules: [Rule], kinds: Map<Text, Kind>) -> List<Rule>? {
   proved require are_about(rules, kinds)
   claim (result is none) == allow_a_record(rules, kinds)
   claim if result is some(needed) {

@@ -15,7 +15,7 @@ readme_block() {
 # Releases the program that's on standard input.
 release() {
   sed 's|^import variants|import local/variants|' > src/main.stet
-  stet release > ../report || { cat ../report; exit 1; }
+  stet release > ../report 2>&1 || { cat ../report; exit 1; }
 }
 
 # A program that claims nothing is given none of the package's proofs to do, so none can stop it.

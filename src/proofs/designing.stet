@@ -1,6 +1,6 @@
 // Names are chosen by looking at one variant's cases. These lemmas show that the legal records say
 // the same about which of its fields brings which.
-part of variants
+part of designing
 
 proof fn names_follow_the_rules(design: Design, at: Int) {
   require 0 <= at < design.description.variants.size
