@@ -44,3 +44,8 @@ test "the limit stops a split that would need a billion cases" {
     100
   )
 }
+
+test "so it does for a count that can be met in a hundred million ways" {
+  rule = "at most 15 of ({List.filled_by(30, i => "f{i}").join(", ")})"
+  expect Design.new("Pick", flags_and_details(30), [rule], max_cases: 100) fails :too_many_cases(_)
+}
