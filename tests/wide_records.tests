@@ -1,4 +1,5 @@
 // Records with far more fields than could be handled by trying every combination.
+import random
 import variants { Design, Field, Record, flag, optional }
 
 fn flags_and_details(count: Int) -> List<Field> {
@@ -48,4 +49,45 @@ test "the limit stops a split that would need a billion cases" {
 test "so it does for a count that can be met in a hundred million ways" {
   rule = "at most 15 of ({List.filled_by(30, i => "f{i}").join(", ")})"
   expect Design.new("Pick", flags_and_details(30), [rule], max_cases: 100) fails :too_many_cases(_)
+}
+
+// A rule about a count of about half of 40 things, in any wording and in any place.
+fn large_count(edit rng: random.Rng) -> Text {
+  form = rng.below(4)
+  things = List.filled_by(40, i => ["f{i}", "not f{i}", "f{i} and x{i}", "f{i} or x{i}"][form])
+  bound = ["at most", "at least", "exactly"][rng.below(3)]
+  count = "{bound} {15 + rng.below(10)} of ({things.join(", ")})"
+  places = [
+    count,
+    "not {count}",
+    "if f40 then {count}",
+    "if {count} then f40",
+    "f40 exactly when {count}",
+  ]
+  places[rng.below(places.size)]
+}
+
+// These leave any count from 0 to 40 possible.
+fn small_rule(edit rng: random.Rng) -> Text {
+  i = 2 * rng.below(20)
+  ["x{i} exactly when f{i}", "x{i} only when f{i}", "if f{i} then f{i + 1}"][rng.below(3)]
+}
+
+// There are billions of ways to meet such a count, so a search through them runs out of time.
+test "the limit stops any large count, whatever small rules go with it" (seed: u64) {
+  var rng = random.new(seed)
+  var rules = List.filled_by(rng.below(12), _ => small_rule(edit rng))
+  rules.push(large_count(edit rng))
+  rng.shuffle(edit rules)
+  expect Design.new("Pick", flags_and_details(41), rules, max_cases: 10) fails :too_many_cases(10)
+}
+
+test "two large counts that can't both be met are a contradiction" (seed: u64) {
+  var rng = random.new(seed)
+  var names = List.filled_by(36, i => "f{i}")
+  limit = 12 + rng.below(12)
+  upper = "{["at most", "exactly"][rng.below(2)]} {limit} of ({names.join(", ")})"
+  rng.shuffle(edit names)
+  lower = "at least {limit + 1 + rng.below(3)} of ({names.join(", ")})"
+  expect Design.new("Pick", flags_and_details(36), [upper, lower]) fails :contradiction(_)
 }
