@@ -52,6 +52,36 @@ pub proof fn only_mentioned_fields_matter(
   }
 }
 
+// Says whether any part of a condition asks for this field to be on, or to be off.
+pub fn Condition.asks_for(self, name: Str, is_on: Bool) -> Bool {
+  // If none does, then a record can't break the condition by switching the field the other way.
+  claim every before: SpecSet<Text> {
+    every after: SpecSet<Text> {
+      if not result and is_switched(before, after, name, not is_on) and is_true(self, before) {
+        is_true(self, after)
+      }
+    }
+  }
+
+  match self {
+    :constant(_) => false
+    :field(own_name, wanted) => own_name == name and wanted == is_on
+    :at_least(_, parts) => parts.any(part => part.asks_for(name, is_on))
+  }
+}
+
+// Says that the second record is the first, with one field set to on or to off.
+pub spec fn is_switched(
+  before: SpecSet<Text>,
+  after: SpecSet<Text>,
+  name: Text,
+  is_on: Bool,
+) -> Bool {
+  every each: Text {
+    after.has(each) == if each == name { is_on } else { before.has(each) }
+  }
+}
+
 // Code keeps the fields that are on in a Set. Claims use a SpecSet, since a proof can't build a
 // Set.
 pub spec fn are_same(in_claims: SpecSet<Text>, in_code: Set<Text>) -> Bool {

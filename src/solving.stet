@@ -1,6 +1,6 @@
 // Answers questions about a condition exactly, by searching for a record that satisfies it.
 import ./conditions {
-  Condition, all_of, can_be_true, is_true, mentions, only_mentioned_fields_matter,
+  Condition, all_of, can_be_true, is_switched, is_true, mentions, only_mentioned_fields_matter,
 }
 import ./simplifying { Settings, agrees, given_one, overridden, reduce, requirements }
 
@@ -192,6 +192,57 @@ pub fn entails(premise: Condition, consequence: Condition) -> Bool {
   requirements(consequence).all(part => {
     stated.has(part) or not is_possible(all_of([copy premise, part.negated()]))
   })
+}
+
+// Returns the same condition without this field, if the field makes no difference to it.
+pub fn without_field(condition: Condition, name: Str) -> Condition? {
+  claim if result is some(simpler) {
+    (every on: SpecSet<Text> { is_true(simpler, on) == is_true(condition, on) })
+      and every other: Text {
+        if mentions(simpler, other) { mentions(condition, other) and other != name }
+      }
+  }
+
+  if not can_always_switch(condition, name, true) or not can_always_switch(condition, name, false) {
+    return none
+  }
+
+  rest = given_one(condition, name, true)
+  prove every on: SpecSet<Text> { is_true(rest, on) == is_true(condition, on) } by {
+    prove is_switched(on, on.with_key(name), name, true)
+    prove if not on.has(name) { is_switched(on.with_key(name), on, name, false) }
+    only_mentioned_fields_matter(rest, on, on.with_key(name))
+  }
+
+  rest
+}
+
+// Says whether every record that satisfies a condition still does once this field is set.
+fn can_always_switch(condition: Condition, name: Str, is_on: Bool) -> Bool {
+  claim every before: SpecSet<Text> {
+    every after: SpecSet<Text> {
+      if result and is_switched(before, after, name, is_on) and is_true(condition, before) {
+        is_true(condition, after)
+      }
+    }
+  }
+
+  // The other requirements can't break. A search would show that for "at most 15 of" only by
+  // trying every choice of 15.
+  at_risk = all_of(requirements(condition).filter(part => part.asks_for(name, not is_on)))
+  switched = given_one(at_risk, name, is_on)
+  prove every before: SpecSet<Text> {
+    every after: SpecSet<Text> {
+      if is_switched(before, after, name, is_on) and is_true(condition, before) {
+        if before.has(name) == is_on or is_true(switched, before) { is_true(condition, after) }
+      }
+    }
+  } by {
+    only_mentioned_fields_matter(switched, before, after)
+    if before.has(name) == is_on { only_mentioned_fields_matter(condition, before, after) }
+  }
+
+  entails(given_one(condition, name, not is_on), switched)
 }
 
 // Returns the fields that are the same in every record that satisfies a condition.

@@ -21,6 +21,18 @@ test "the searches agree with trying every record" (seed: u64) {
   }
 }
 
+test "a field is left out just if it makes no difference" (seed: u64) {
+  var rng = random.new(seed)
+  condition = all_of(List.filled_by(1 + rng.below(3), _ => random_condition(edit rng, 2)))
+  for name in letters {
+    makes_no_difference = combinations(letters).all(on => {
+      condition.holds(on) == condition.holds(on.union(Set.of([name])))
+    })
+
+    expect (without_field(condition, name) is not none) == makes_no_difference
+  }
+}
+
 test "groups share no field, and together mean the whole" (seed: u64) {
   var rng = random.new(seed)
   condition = all_of(List.filled_by(rng.below(5), _ => random_condition(edit rng, 1)))

@@ -1,7 +1,7 @@
 // Splits a condition into cases. A case fixes some fields, and leaves each of the others free.
 import ./conditions { Condition, is_true, mentions }
 import ./simplifying { Settings, agrees, given_one, merged, reduce }
-import ./solving { entails }
+import ./solving { without_field }
 
 pub data SplitOptions {
   preferred: List<Text>,  // Every field's name. Of two equally informative fields, the first wins.
@@ -46,12 +46,12 @@ fn split_on_best_field(condition: Condition, options: SplitOptions) -> List<Sett
   }
 
   name = most_informative(condition, options.preferred)
-  when_on = given_one(condition, name, true)
-  when_off = given_one(condition, name, false)
 
   // A rule can mention a field that makes no difference here, which then stays an option.
-  if entails(when_on, when_off) and entails(when_off, when_on) { return split(when_on, options) }
+  if without_field(condition, name) is some(simpler) { return split(simpler, options) }
 
+  when_on = given_one(condition, name, true)
+  when_off = given_one(condition, name, false)
   cases = combine(name, split(when_on, options), split(when_off, options))
   if options.max_cases is some(max_cases) and cases.size > max_cases {
     fail TooManyCases { max_cases }
