@@ -2,7 +2,7 @@
 import ./conditions {
   Condition, all_of, can_be_true, is_switched, is_true, mentions, only_mentioned_fields_matter,
 }
-import ./simplifying { Settings, agrees, given_one, overridden, reduce, requirements }
+import ./simplifying { Settings, agrees, given, given_one, overridden, reduce, requirements }
 
 part proofs/solving
 
@@ -122,10 +122,27 @@ fn join(take first: Group, take second: Group) -> Group {
   first
 }
 
-// Says whether any record satisfies a condition. Each group is searched by itself, since a dead end
-// in one would otherwise be tried again for every combination of the others.
-// allow(may-not-terminate): each level fills in a field, so there are no more levels than fields
+// Says whether any record satisfies a condition.
 pub fn is_possible(condition: Condition) -> Bool {
+  claim result == can_be_true(condition)
+
+  var search = Search {}
+  search.is_possible(condition)
+}
+
+// A search remembers what it has found impossible. What's left of a count is the same whichever of
+// the earlier fields were on, so it would otherwise be tried again for every choice of them.
+type Search { dead_ends: Set<Condition> = Set() }
+  claim every condition in @dead_ends { not can_be_true(condition) }
+
+// A count of half of 200 fields needs about this many. The limit only keeps a long search's memory
+// from growing without end, and changes no answer.
+const max_dead_ends = 10_000
+
+// Each group is searched by itself, since a dead end in one would otherwise be tried again for
+// every combination of the others.
+// allow(may-not-terminate): each level fills in a field, so there are no more levels than fields
+fn Search.is_possible(edit self, condition: Condition) -> Bool {
   claim result == can_be_true(condition)
 
   reduced = reduce(condition)
@@ -139,10 +156,10 @@ pub fn is_possible(condition: Condition) -> Bool {
     }
   }
 
-  groups.all(group => is_group_possible(group))
+  groups.all(group => @is_group_possible(group))
 }
 
-fn is_group_possible(group: Condition) -> Bool {
+fn Search.is_group_possible(edit self, group: Condition) -> Bool {
   claim result == can_be_true(group)
 
   if group is :constant(value) {
@@ -150,11 +167,22 @@ fn is_group_possible(group: Condition) -> Bool {
     return value
   }
 
+  if @dead_ends.has(group) { return false }
+
   name = most_mentioned(group)
-  is_possible_with(group, name, true) or is_possible_with(group, name, false)
+  found = @is_possible_with(group, name, true) or @is_possible_with(group, name, false)
+  if not found { @remember(group) }
+  found
 }
 
-fn is_possible_with(condition: Condition, name: Str, is_on: Bool) -> Bool {
+fn Search.remember(edit self, dead_end: Condition) {
+  proved require not can_be_true(dead_end)
+
+  if @dead_ends.size >= max_dead_ends { @dead_ends.clear() }
+  @dead_ends.add(dead_end)
+}
+
+fn Search.is_possible_with(edit self, condition: Condition, name: Str, is_on: Bool) -> Bool {
   claim result == any on: SpecSet<Text> { on.has(name) == is_on and is_true(condition, on) }
 
   rest = given_one(condition, name, is_on)
@@ -165,7 +193,7 @@ fn is_possible_with(condition: Condition, name: Str, is_on: Bool) -> Bool {
     only_mentioned_fields_matter(rest, on, if is_on { on.with_key(name) } else { on.without(name) })
   }
 
-  is_possible(rest)
+  @is_possible(rest)
 }
 
 fn most_mentioned(condition: Condition) -> Text {
@@ -188,9 +216,11 @@ pub fn entails(premise: Condition, consequence: Condition) -> Bool {
     if result and is_true(premise, on) { is_true(consequence, on) }
   }
 
-  stated = requirements(premise)
-  requirements(consequence).all(part => {
-    stated.has(part) or not is_possible(all_of([copy premise, part.negated()]))
+  // Filling in what the premise fixes often leaves a requirement that it states word for word.
+  reduced = reduce(premise)
+  stated = requirements(reduced.rest)
+  requirements(given(consequence, reduced.fixed)).all(part => {
+    stated.has(part) or not is_possible(all_of([copy reduced.rest, part.negated()]))
   })
 }
 
@@ -254,12 +284,12 @@ pub fn constant_fields(condition: Condition) -> Settings {
   claim every name, _ in result { mentions(condition, name) }
 
   reduced = reduce(condition)
-  var fixed = reduced.fixed
+  var fixed = reduced.fixed, search = Search {}
   for group in independent_groups(reduced.rest) {
     for name in group.names() {
-      if not is_possible_with(group, name, true) {
+      if not search.is_possible_with(group, name, true) {
         fixed[name] = false
-      } else if not is_possible_with(group, name, false) {
+      } else if not search.is_possible_with(group, name, false) {
         fixed[name] = true
       }
     }
