@@ -53,6 +53,16 @@ test "rules that have nothing to do with each other get a variant each" {
   expect found[1].cases.map(case => case.fields) == [[], [required("y", "Text")]]
 }
 
+test "so do rules that only share a field that makes no difference" {
+  description = Design.new("T", fields + [flag("paid")], [
+    "if paid then (x exactly when a)",
+    "if not paid then (x exactly when a)",
+    "y exactly when (b or b and paid)",
+  ]).description
+  expect description.shared.has(flag("paid"))
+  expect description.variants.map(variant => variant.cases.size) == [2, 2]
+}
+
 test "a variant doesn't take a field's name" {
   design = Design.new("T", fields + [required("state", "Text")], ["a or b"])
   expect design.description.variants[0].name == "state_2"
