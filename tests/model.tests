@@ -104,6 +104,23 @@ fn check_factoring(description: Description, field: Field, legal: [Record<Text>]
   expect description.fixed.has(field.name) == (not varies and field.kind is not :required)
 }
 
+// No variant has fields from two groups of rules that only share fields that are factored out.
+fn check_independence(variants: [Variant], fields: [Field], rules: [Rule]) {
+  names = flags_first(fields).filter(name => variants.any(variant => is_split_on(variant, name)))
+  for variant in variants {
+    own = names.filter(name => is_split_on(variant, name))
+    var linked = Set.of(own[..1])
+    for _ in rules {
+      for rule in rules {
+        mentioned = names.filter(name => rule.mentions(name))
+        if mentioned.any(name => linked.has(name)) { linked.extend(mentioned) }
+      }
+    }
+
+    expect own.all(name => linked.has(name))
+  }
+}
+
 fn without(take record: Record<Text>, name: Str) -> Record<Text> {
   record.flags.swap_remove(name)
   _ = record.values.swap_remove(name)
@@ -154,6 +171,7 @@ fn check_design(edit rng: random.Rng, fields: List<Field>, rules: [Rule]) {
   }
 
   check_variants(design.description.variants, fields)
+  check_independence(design.description.variants, fields, rules)
   for variant in design.description.variants { check_names(variant, fields, legal) }
 }
 
@@ -193,6 +211,26 @@ test "so does one with several variants, whose fields have the names that those 
     var mixed = copy fields
     rng.shuffle(edit mixed)
     rules = mixed.chunks(3 + rng.below(5)).map(group => random_rule(edit rng, group, 3))
+    check_design(edit rng, fields, rules)
+  }
+}
+
+test "so does one whose groups of rules share a field that may make no difference" (seed: u64) {
+  var rng = random.new(seed)
+  for _ in 0..5 {
+    fields = random_fields(edit rng, 7)
+    common = Rule.on(fields[0].name)
+    var rules = List<Rule>()
+    for group in fields[1..].chunks(2 + rng.below(2)) {
+      rule = random_rule(edit rng, group, 2)
+      rules.push(:if_then(common, rule))
+      rules.push(match rng.below(3) {
+        0 => :either(common, rule)
+        1 => rule
+        else => random_rule(edit rng, group, 2)
+      })
+    }
+
     check_design(edit rng, fields, rules)
   }
 }
