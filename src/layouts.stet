@@ -1,7 +1,7 @@
 // Decides which fields are fixed for every record, and which go together in a variant.
 import ./conditions { Condition, is_true, mentions }
 import ./simplifying { Settings, agrees, given }
-import ./solving { constant_fields, independent_groups }
+import ./solving { constant_fields, independent_groups, untied }
 import ./splitting { SplitOptions, TooManyCases, match_count, split, splits_on }
 
 pub data Layout { fixed: Settings, variants: List<List<Settings>> }
@@ -53,7 +53,7 @@ pub fn lay_out(condition: Condition, options: SplitOptions) -> Layout fails TooM
   // These come out first, since two groups that only share a constant field are independent.
   fixed = constant_fields(condition)
 
-  groups = independent_groups(given(condition, fixed))
+  groups = unrelated_groups(given(condition, fixed))
   var variants = List<List<Settings>>()
   for at, group in groups {
     invariant every on: SpecSet<Text> {
@@ -77,6 +77,25 @@ pub fn lay_out(condition: Condition, options: SplitOptions) -> Layout fails TooM
   // The groups can't be sorted instead, since one may mention a field that it isn't split on.
   variants.sort_by(cases => first_position(cases, options.preferred))
   Layout { fixed, variants }
+}
+
+// Divides a condition into groups. A field that makes no difference doesn't hold two together.
+fn unrelated_groups(condition: Condition) -> List<Condition> {
+  claim every on: SpecSet<Text> {
+    is_true(condition, on) == every group in result { is_true(group, on) }
+  }
+
+  claim every group in result {
+    every name: Text {
+      if mentions(group, name) { mentions(condition, name) }
+    }
+  }
+
+  claim solving.are_independent(result)
+
+  // Such fields are looked for in one group at a time, which keeps each search small.
+  simpler = independent_groups(condition).map(group => untied(group))
+  independent_groups(conditions.all_of(simpler))
 }
 
 fn first_position(cases: [Settings], preferred: [Text]) -> Int {

@@ -224,6 +224,36 @@ pub fn entails(premise: Condition, consequence: Condition) -> Bool {
   })
 }
 
+// Returns the same condition, without any field that ties its requirements together and yet makes
+// no difference to it.
+pub fn untied(condition: Condition) -> Condition {
+  claim every on: SpecSet<Text> { is_true(result, on) == is_true(condition, on) }
+  claim every name: Text {
+    if mentions(result, name) { mentions(condition, name) }
+  }
+
+  // Each set has the fields of some requirements that are known to belong together.
+  var tied = requirements(condition).map(part => part.names()), rest = condition
+  for name in condition.names() {
+    invariant every on: SpecSet<Text> { is_true(rest, on) == is_true(condition, on) }
+    invariant every other: Text {
+      if mentions(rest, other) { mentions(condition, other) }
+    }
+
+    if tied.count(names => names.has(name)) < 2 { continue }
+
+    if without_field(rest, name) is some(simpler) {
+      rest = simpler
+    } else {
+      joined = Set.of(tied.filter(names => names.has(name)).flat_map(names => names.keys()))
+      tied.retain(names => not names.has(name))
+      tied.push(joined)
+    }
+  }
+
+  rest
+}
+
 // Returns the same condition without this field, if the field makes no difference to it.
 pub fn without_field(condition: Condition, name: Str) -> Condition? {
   claim if result is some(simpler) {
