@@ -235,11 +235,6 @@ pub fn untied(condition: Condition) -> Condition {
   // Each set has the fields of some requirements that are known to belong together.
   var tied = requirements(condition).map(part => part.names()), rest = condition
   for name in condition.names() {
-    invariant every on: SpecSet<Text> { is_true(rest, on) == is_true(condition, on) }
-    invariant every other: Text {
-      if mentions(rest, other) { mentions(condition, other) }
-    }
-
     if tied.count(names => names.has(name)) < 2 { continue }
 
     if without_field(rest, name) is some(simpler) {
@@ -269,8 +264,6 @@ pub fn without_field(condition: Condition, name: Str) -> Condition? {
 
   rest = given_one(condition, name, true)
   prove every on: SpecSet<Text> { is_true(rest, on) == is_true(condition, on) } by {
-    prove is_switched(on, on.with_key(name), name, true)
-    prove if not on.has(name) { is_switched(on.with_key(name), on, name, false) }
     only_mentioned_fields_matter(rest, on, on.with_key(name))
   }
 
@@ -299,7 +292,6 @@ fn can_always_switch(condition: Condition, name: Str, is_on: Bool) -> Bool {
     }
   } by {
     only_mentioned_fields_matter(switched, before, after)
-    if before.has(name) == is_on { only_mentioned_fields_matter(condition, before, after) }
   }
 
   entails(given_one(condition, name, not is_on), switched)

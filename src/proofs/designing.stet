@@ -35,6 +35,8 @@ proof fn brings_alike(design: Design, at: Int, first: Text, second: Text) {
   claim design.brings(first, second)
     == naming.brings(descriptions.settings_of(cases), first, second)
 
+  // A legal record is in one of the cases. These steps keep the search short enough to pass in an
+  // importer's project too.
   prove every on: SpecSet<Text> {
     if naming.brings(descriptions.settings_of(cases), first, second)
         and is_legal(design.rules, design.kinds, on)
