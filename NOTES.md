@@ -5,12 +5,21 @@
   groups of rules that have nothing to do with each other are independent too, and one list of
   cases would have to multiply them out. So each group gets a variant type of its own, and
   "exactly one variant" means exactly one case of each. Rules that all hang together give one type.
+- **Should a needless rule join two variants?** Groups go by the fields that the rules mention. So
+  beside "if shipped then paid" and "if wrapped then gift", the rule "if shipped and wrapped then
+  paid" adds nothing, and yet makes one variant of two. The alternative is to group by the legal
+  records alone, which takes more searching and changes such designs.
 - **What can a rule say?** The spec's example is about flags and presence, so a rule only sees
   whether a flag is set and whether a field has a value. It can't look at the value.
 - **What is "most informative"?** The field whose answer leaves the fewest combinations of the other
-  fields open. That is a greedy choice, so the cases are few but not always the fewest possible.
+  fields open. A field is open if what's left of the rules still mentions it, so one that has become
+  free isn't. That is a greedy choice, so the cases are few but not always the fewest possible.
 - **What is a converter?** A function of this package that works on records as data, for any
   description. No converter's source code is generated.
+- **Must it be safe on a stranger's rules?** It isn't: README.md says which rules are costly. The
+  alternative is a limit on work, which would also refuse some designs that finish today.
+- **What about a name that Stet refuses?** It's printed as it was given, so a case that holds a field
+  named `u8` doesn't compile. The alternatives are to rename the field, or to refuse the design.
 
 ## Rules that must always hold
 1. Every legal record belongs to exactly one case of each variant.
@@ -31,7 +40,8 @@
   their first flags, and those with no flag come last.
 - A variant's name that would clash with a field's or another variant's gets `_2`, `_3` and so on.
   So does its type's name, if another variant has it or it's part of a field's type.
-- A rule may mention a required field, which is always on.
+- A rule may mention a required field, which is always on. It can't mention a field whose name is
+  empty, or has both kinds of quote.
 - A flag that a record doesn't list is false. A flag's name among its values, or the reverse, is a
   problem in the report.
 - A lone variant is the field `state`, and each of several is named after its first flag, or else its

@@ -97,11 +97,14 @@ problem, and is never dropped.
 - A group is split on the field whose answer leaves the least open, and so on down. A field that's
   still free in a case stays a Bool or an optional there.
 
-Designing takes milliseconds for dozens of fields, and about a second if 200 all depend on each other.
-A million small records are checked, or converted both ways, in about a second. But some rules need
-a number of cases that doubles with each field. Pass `max_cases: 100` to `Design.new` to have it fail
-when a variant needs more. That doesn't bound time or memory for rules that are made to be hard, such
-as dozens of nested `exactly when`s, so run a stranger's rules under limits of your own.
+Designing takes milliseconds for dozens of fields. If 200 all depend on each other, it takes a second
+or two with a rule for each field, and a minute with a rule for each pair. A million small records
+are checked, or converted both ways, in about a second.
+
+Some rules need a number of cases that doubles with each field, and 16,000 cases take ten seconds.
+Pass `max_cases: 100` to `Design.new` to have it fail when a variant needs more. That doesn't bound
+time or memory for rules that are made to be hard. Each `exactly` that's nested in another doubles a
+rule's size, so 22 levels take gigabytes. Run a stranger's rules under limits of your own.
 
 ## How a case gets its name
 
@@ -141,6 +144,9 @@ The converters are generic, and their proofs are checked for values of Text and 
 The round trips are in proved.stet, and are checked for Text. The proofs cover calls that return, and
 it isn't proved that `Design.new` does. Nothing above relies on a check of the answer at run time.
 
+To rely on a claim for a type of your own, state it on a function of yours, as
+tests/relying/main.stet does. Your first release then takes about half a minute to prove it.
+
 These are only tested, most by trying every record and value of random designs against a plain model:
 
 - Reading a rule's text. Random rules use all the wordings, with and without quotes and parentheses.
@@ -148,8 +154,10 @@ These are only tested, most by trying every record and value of random designs a
 - The printed declarations. test/declarations.sh compiles those of over 200 designs, which have
   several variants, keywords for names, or names that clash with each other or with a field's type.
 - The choice of splits, that none is on a field that makes no difference, which of the mentioned
-  fields are factored out, and that `max_cases` refuses just the designs that are over it.
+  fields are factored out, and that unrelated rules get a variant each.
+- That `max_cases` refuses just the designs that are over it, and does so promptly for a large count.
 - The rest of naming: which of the fields that bring each other stays, the order of a name's fields,
   and when a name gets a number and which. So are the variants' names, and the order of variants and
   of cases.
 - Which problems a report gives for a record, and the reason that `to_old` gives for a refusal.
+- That another project can add the package and be released. test/importing.sh tries the example above.
