@@ -5,21 +5,11 @@
   groups of rules that have nothing to do with each other are independent too, and one list of
   cases would have to multiply them out. So each group gets a variant type of its own, and
   "exactly one variant" means exactly one case of each. Rules that all hang together give one type.
-- **Should a needless rule join two variants?** Groups go by the fields that the rules mention. So
-  beside "if shipped then paid" and "if wrapped then gift", the rule "if shipped and wrapped then
-  paid" adds nothing, and yet makes one variant of two. The alternative is to group by the legal
-  records alone, which takes more searching and changes such designs.
 - **What can a rule say?** The spec's example is about flags and presence, so a rule only sees
   whether a flag is set and whether a field has a value. It can't look at the value.
 - **What is "most informative"?** The field whose answer leaves the fewest combinations of the other
   fields open. A field is open if what's left of the rules still mentions it, so one that has become
   free isn't. That is a greedy choice, so the cases are few but not always the fewest possible.
-- **What is a converter?** A function of this package that works on records as data, for any
-  description. No converter's source code is generated.
-- **Must it be safe on a stranger's rules?** It isn't: README.md says which rules are costly. The
-  alternative is a limit on work, which would also refuse some designs that finish today.
-- **What about a name that Stet refuses?** It's printed as it was given, so a case that holds a field
-  named `u8` doesn't compile. The alternatives are to rename the field, or to refuse the design.
 
 ## Rules that must always hold
 1. Every legal record belongs to exactly one case of each variant.
@@ -32,6 +22,12 @@
 7. No field in a name is brought by another field in that name.
 8. `to_old` accepts just the values that the `shared` fields and the cases' `fields` describe.
 9. A contradiction is reported exactly when no record is legal.
+10. The written converter and report accept and refuse just the records that the package's own do,
+    with the same cases and the same broken rules.
+11. Through the written converters, a legal record comes back unchanged. No field is ever dropped
+    silently, so the text doesn't compile for an old type with a field too many or too few.
+12. Every value of the printed type converts to a record that satisfies the rules, and from that to
+    the same value again.
 
 ## Other rules
 - Of two equally informative fields, a flag is split on before an optional field, and then the one
@@ -46,3 +42,8 @@
   problem in the report.
 - A lone variant is the field `state`, and each of several is named after its first flag, or else its
   first field, as in `gift_state`.
+- The written text's types are the new type's name with `Converter`, `IllegalRecord` or `Misfit` after
+  it. One that would clash with the old type, or with part of a field's type, gets `_2`, `_3` and so
+  on. That includes a field that the new type doesn't store.
+- The old type's name is compared just as it's given, so `legacy.Order` isn't `Order`.
+- Shown as text, the written converter's failure reads just as `to_new`'s does.
