@@ -12,6 +12,7 @@ pub type Design = designing.Design
 pub type DesignError = designing.DesignError
 pub type Misfit = designing.Misfit
 pub type IllegalRecord = designing.IllegalRecord
+pub type BadOldType = designing.BadOldType
 pub type Kind = descriptions.Kind
 pub type Field = descriptions.Field
 pub type Description = descriptions.Description

@@ -10,6 +10,7 @@ import ./records { Problem, Record, field_problems, is_well_formed, listed }
 import ./rules as ruling { allow_a_record, has_required, is_legal, is_mentioned, obeys }
 import ./simplifying { agrees }
 import ./splitting
+import ./writing
 
 part proofs/designing
 
@@ -34,6 +35,7 @@ DesignError is Shown {
 // The variants that replace an old record.
 pub type Design {
   pub readonly description: Description,
+  fields: List<Field>,
   kinds: Map<Text, Kind>,
   rules: List<ruling.Rule>,
 }
@@ -148,7 +150,7 @@ pub fn Design.new(
   }
 
   description = descriptions.describe(name, fields, layout, proof_only(kinds))
-  design = Design { description, kinds, rules: parsed }
+  design = Design { description, fields, kinds, rules: parsed }
   prove every at, variant in design.description.variants {
     every case in variant.cases { design.names_well(case) }
   } by {
@@ -241,4 +243,30 @@ pub fn Design.to_old<V: Owned + Copy>(self, value: Value<V>) -> Record<V> fails 
   claim if succeeds { stands_for(@description, value, result, result.fields_on()) }
 
   converting.to_record(@description, @kinds, value)
+}
+
+// Why converters can't be written for an old type with this name.
+pub type BadOldType = empty | same_as_new_type(Text) | same_as_variant_type(Text)
+
+BadOldType is Shown {
+  fn text(self) -> Text {
+    match self {
+      :empty => "the old type's name is empty"
+      :same_as_new_type(name) => "the old type can't be {name}, which is the new type's name"
+      :same_as_variant_type(name) =>
+        "the old type can't be {name}, which is a variant's type's name"
+    }
+  }
+}
+
+// Writes source to put beside the declarations, with converters between the user's old record type
+// and the new one, and a report. The old type's name may include its module, as in "legacy.Order".
+pub fn Design.converters(self, old_type: Str) -> Text fails BadOldType {
+  if old_type.is_empty() { fail :empty }
+  if old_type == @description.name { fail :same_as_new_type(old_type) }
+  if @description.variants.any(variant => variant.type_name == old_type) {
+    fail :same_as_variant_type(old_type)
+  }
+
+  writing.converters(old_type, @description, @fields, @kinds, @rules)
 }
