@@ -254,7 +254,7 @@ fn declared(field: Field) -> Text {
 }
 
 // A function's type needs parentheses, or the `?` would belong to its result.
-fn optional_of(type_name: Str) -> Text {
+pub fn optional_of(type_name: Str) -> Text {
   is_function = type_name.cut('(').0.words().has("fn")
   if is_function { "({type_name})?" } else { "{type_name}?" }
 }

@@ -3,12 +3,13 @@
 // The text goes in a module of the user's, where a local can't have a constant's name. So each of
 // its locals is in camel case, with the new type's name in it, as in `oldOrder`.
 import ./conditions { Condition }
-import ./descriptions { Description, Field, Kind }
+import ./descriptions { Case, Description, Field, Kind, Variant, optional_of }
 import ./naming
 import ./rules { Rule }
+import ./simplifying { Settings }
 
 // The types that the text declares or converts between.
-type Names { old: Text, new: Text, converter: Text, misfit: Text }
+type Names { old: Text, new: Text, converter: Text, illegal: Text, misfit: Text }
 
 type Writer { names: Names, fields: [Field], kinds: read Map<Text, Kind> }
 
@@ -21,7 +22,13 @@ pub fn converters(
   rules: [Rule],
 ) -> Text {
   writer = Writer { names: choose_names(old_type, description.name, fields), fields, kinds }
-  [writer.types(), writer.report(), writer.broken_rules(rules)].join("\n")
+  [
+    writer.types(),
+    writer.to_new(description),
+    writer.to_old(description),
+    writer.report(),
+    writer.broken_rules(rules),
+  ].join("\n")
 }
 
 // No ending is the end of another, or of a variant's type's name. So these can't clash with the
@@ -32,16 +39,23 @@ fn choose_names(old_type: Str, new_type: Str, fields: [Field]) -> Names {
     old: old_type,
     new: new_type,
     converter: naming.unused("{new_type}Converter", taken),
+    illegal: naming.unused("{new_type}IllegalRecord", taken),
     misfit: naming.unused("{new_type}Misfit", taken),
   }
 }
 
 // The user's module may have a Shown or a Size of its own, but not an Int, a Text or a List.
 fn Writer.types(self) -> Text {
-  Names { new, converter, misfit, .. } = @names
+  Names { new, converter, illegal, misfit, .. } = @names
   """
     // Written by the package variants. To change it, change the design and write it again.
     pub type {converter} \{}
+
+    pub data {illegal} \{ broken_rules: List<Text> }
+
+    {illegal} is prelude.Shown \{
+      fn text(self) -> Text \{ "the record \{{converter}.listed(@broken_rules)}" }
+    }
 
     // A record that breaks rules. Its index is its position in the list that was checked, from 0.
     pub data {misfit} \{ index: Int, broken_rules: List<Text> }
@@ -57,8 +71,118 @@ fn Writer.types(self) -> Text {
     """
 }
 
+// The locals that hold a field, as the old type has it and as the new one does.
+fn Writer.old_local(self, name: Str) -> Text { "old{@names.new}_{name}" }
+fn Writer.new_local(self, name: Str) -> Text { "new{@names.new}_{name}" }
+
+// Each converter copies its whole argument, and moves the fields out of that. Copying a field by
+// itself would turn a Str into a Text, and a `take` parameter gets a warning if its type is plain.
+fn Writer.to_new(self, description: Description) -> Text {
+  Names { old, new, converter, illegal, .. } = @names
+
+  // This pattern has no `..`, so it doesn't compile unless the old type has just these fields.
+  bindings = @fields.map(field => {
+    is_stored = descriptions.remaining(field.kind, description.fixed.get(field.name)) is not none
+    "{field.name}: {if is_stored { @old_local(field.name) } else { "_" }},"
+  })
+
+  shared = description.shared.map(field => {
+    is_unwrapped = description.fixed.has(field.name)
+    "{field.name}: {@old_local(field.name)}{if is_unwrapped { " else {@refusal()}" } else { "" }},"
+  })
+
+  checks: List<Text> = [
+    "illegal{new} = {illegal} \{ broken_rules: {converter}.broken_rules(old{new}) }",
+    "if not illegal{new}.broken_rules.is_empty() \{ {@refusal()} }",
+    "",
+  ]
+
+  body = checks
+    + block(old, bindings, " = copy old{new}")
+    + [""]
+    + block(new, shared + description.variants.flat_map(variant => @choose_case(variant)))
+  "// Converts an old record, or fails with every rule that it breaks.\n"
+    + lines_of(block("pub fn {converter}.to_new(old{new}: {old}) -> {new} fails {illegal}", body))
+}
+
+// A record that obeys the rules has what's fixed, and a case of each variant, so only the first
+// refusal can happen. The others aren't panics, since a program with `must not panic` would have to
+// prove that again before it could be released.
+fn Writer.refusal(self) -> Text { "fail illegal{@names.new}" }
+
+fn Writer.fields_of(self, variant: Variant) -> List<Field> {
+  @fields.filter(field => variant.cases.any(case => case.fixed.has(field.name)))
+}
+
+// Writes the new record's field for a variant, as a match with an arm for each case.
+fn Writer.choose_case(self, variant: Variant) -> List<Text> {
+  fields = @fields_of(variant)
+  subjects = fields.map(field => "take {@old_local(field.name)}")
+  arms = variant.cases.map(case => {
+    "({fields.map(field => @old_form(field, case.fixed)).join(", ")}) => {@new_form(case)}"
+  })
+
+  block("{variant.name}: match ({subjects.join(", ")})", arms + ["else => {@refusal()}"], ",")
+}
+
+// What an old field is, given what's fixed. This and the next are patterns in one converter, and
+// values in the other.
+fn Writer.old_form(self, field: Field, fixed: Settings) -> Text {
+  match (field.kind, fixed.get(field.name)) {
+    (_, none) => @new_local(field.name)
+    (:flag, some(is_on)) => "{is_on}"
+    (_, some(true)) => "some({@new_local(field.name)})"
+    (_, some(false)) => "none"
+  }
+}
+
+fn Writer.new_form(self, case: Case) -> Text {
+  if case.fields.is_empty() { return ":{case.name}" }
+  ":{case.name}({case.fields.map(field => @new_local(field.name)).join(", ")})"
+}
+
+// The old record is built once, at the end, since a `where` of its own could refuse half of one.
+fn Writer.to_old(self, description: Description) -> Text {
+  Names { old, new, converter, .. } = @names
+  members =
+    description.shared.map(field => field.name) + description.variants.map(variant => variant.name)
+  values = @fields.map(field => "{field.name}: {@restored(field, description)},")
+
+  body = block(new, members.map(name => "{name}: {@new_local(name)},"), " = copy new{new}")
+    + [""]
+    + description.variants.flat_map(variant => @restore_case(variant) + [""])
+    + block(old, values)
+  "// Converts a value back, and restores the fields that it doesn't store.\n"
+    + lines_of(block("pub fn {converter}.to_old(new{new}: {new}) -> {old}", body))
+}
+
+fn Writer.restored(self, field: Field, description: Description) -> Text {
+  is_outside_variants =
+    description.fixed.has(field.name) or description.shared.any(each => each.name == field.name)
+  if is_outside_variants { @old_form(field, description.fixed) } else { @old_local(field.name) }
+}
+
+// Writes a local for each of a variant's old fields, and a match that sets those that aren't off.
+fn Writer.restore_case(self, variant: Variant) -> List<Text> {
+  fields = @fields_of(variant)
+  locals = fields.map(field => {
+    start = if field.kind is :flag { " = false" } else { ": {optional_of(field.type_name)} = none" }
+    "var {@old_local(field.name)}{start}"
+  })
+
+  arms = variant.cases.flat_map(case => {
+    not_off = fields.filter(field => case.fixed.get(field.name) != false)
+    block(
+      "{@new_form(case)} =>",
+      not_off.map(field => "{@old_local(field.name)} = {@old_form(field, case.fixed)}"),
+    )
+  })
+
+  locals + block("match take {@new_local(variant.name)}", arms)
+}
+
 fn Writer.report(self) -> Text {
-  Names { old, new, converter, misfit } = @names
+  Names { old, new, converter, misfit, .. } = @names
   """
     // Lists the illegal records, in order.
     pub fn {converter}.report(every{new}: [{old}]) -> List<{misfit}> \{
@@ -137,9 +261,9 @@ fn escaped(c: Char) -> Text {
   }
 }
 
-fn block(head: Str, body: [Text]) -> List<Text> {
-  if body.is_empty() { return ["{head} \{}"] }
-  ["{head} \{"] + body.map(line => "  {line}") + ["}"]
+fn block(head: Str, body: [Text], tail: Str = "") -> List<Text> {
+  if body.is_empty() { return ["{head} \{}{tail}"] }
+  ["{head} \{"] + body.map(line => if line.is_empty() { "" } else { "  {line}" }) + ["}{tail}"]
 }
 
 fn lines_of(lines: [Text]) -> Text { lines.join("\n") + "\n" }

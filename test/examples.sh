@@ -7,3 +7,18 @@ generate examples > src/types.stet
 cp "$package/tests/examples/program.stet.in" src/main.stet
 cleanly release
 grep -q 'tests passed' ../report
+
+# Changes the old types by a sed command, and expects an error that says this.
+expect_refused() {
+  echo 'fn main() {}' > src/main.stet
+  sed "$1" ../types > src/types.stet
+  if stet check > ../report 2>&1; then echo "it compiles after $1"; exit 1; fi
+  grep -q "error:.*$2" ../report || { cat ../report; exit 1; }
+}
+
+cp src/types.stet ../types
+expect_refused 's/^pub data OldOrder {/& coupon: Text? = none,/' coupon
+expect_refused '/gift_note: Text? = none,/d' gift_note
+
+# Account doesn't store this one.
+expect_refused 's/, fax: Text? }/ }/' fax
