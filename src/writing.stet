@@ -214,7 +214,8 @@ fn Writer.broken_rules(self, all_rules: [Rule]) -> Text {
     + ["var broken{new} = List<Text>()"]
     + tests
     + ["broken{new}"]
-  lines_of(block("fn {converter}.broken_rules(old{new}: {old}) -> List<Text>", body))
+  parameter = if tests.is_empty() { "_" } else { "old{new}" }  // An unused name gets a warning.
+  lines_of(block("fn {converter}.broken_rules({parameter}: {old}) -> List<Text>", body))
 }
 
 // Returns a simple expression for a condition. Each compound one becomes a local in `parts`, since
