@@ -119,7 +119,7 @@ fn Writer.choose_case(self, variant: Variant) -> List<Text> {
   fields = @fields_of(variant)
   subjects = fields.map(field => "take {@old_local(field.name)}")
   arms = variant.cases.map(case => {
-    "({fields.map(field => @old_form(field, case.fixed)).join(", ")}) => {@new_form(case)}"
+    "({fields.map(field => @old_form(field, case.fixed)).join(", ")}) => {@new_form(variant, case)}"
   })
 
   block("{variant.name}: match ({subjects.join(", ")})", arms + ["else => {@refusal()}"], ",")
@@ -136,9 +136,10 @@ fn Writer.old_form(self, field: Field, fixed: Settings) -> Text {
   }
 }
 
-fn Writer.new_form(self, case: Case) -> Text {
-  if case.fields.is_empty() { return ":{case.name}" }
-  ":{case.name}({case.fields.map(field => @new_local(field.name)).join(", ")})"
+fn Writer.new_form(self, variant: Variant, case: Case) -> Text {
+  name = "{variant.type_name}.{case.name}"  // A case can be named `_`, which can't follow a colon.
+  if case.fields.is_empty() { return name }
+  "{name}({case.fields.map(field => @new_local(field.name)).join(", ")})"
 }
 
 // The old record is built once, at the end, since a `where` of its own could refuse half of one.
@@ -173,7 +174,7 @@ fn Writer.restore_case(self, variant: Variant) -> List<Text> {
   arms = variant.cases.flat_map(case => {
     not_off = fields.filter(field => case.fixed.get(field.name) != false)
     block(
-      "{@new_form(case)} =>",
+      "{@new_form(variant, case)} =>",
       not_off.map(field => "{@old_local(field.name)} = {@old_form(field, case.fixed)}"),
     )
   })

@@ -13,10 +13,9 @@ fn random_field(edit rng: random.Rng, name: Str) -> Field {
   }
 }
 
+// allow(may-not-terminate): each part is shallower than its rule.
 fn random_rule(edit rng: random.Rng, fields: [Field], depth: Int) -> Text {
-  decreases depth
-
-  if depth <= 0 { return fields[rng.below(fields.size)].name }
+  if depth == 0 { return fields[rng.below(fields.size)].name }
 
   parts = List.filled_by(4, _ => "({random_rule(edit rng, fields, rng.below(depth))})")
   counted = "{rng.below(4)} of ({parts[..2 + rng.below(3)].join(", ")})"

@@ -3,7 +3,7 @@
 import variants { Description, Design, Field, flag, optional, required }
 
 // Stet's reserved words, then some that are keywords in places, and the members of every variant.
-const keywords = """
+pub const keywords = """
   and or not is in if else match while loop for var fn try catch return fail break continue true
   false none some edit take copy reveal with never atomic require invariant decreases expect fails
   self type data pub readonly public key read where claim must cleanup distinct index secret
