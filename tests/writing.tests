@@ -1,4 +1,5 @@
 // The scripts in test/ compile and run the written text. These tests only need to look at it.
+import variants { Design, flag, optional }
 import ./orders { order_design }
 
 test "an old type's name can't be empty, or one that the declarations use" {
@@ -21,4 +22,15 @@ test refusal {
 
 test "the same design gives the same text" {
   expect order_design().converters("OldOrder") == order_design().converters("OldOrder")
+}
+
+fn size_for_pairs(count: Size) -> Size {
+  fields =
+    List.filled_by(count, n => flag("f{n}")) + List.filled_by(count, n => optional("x{n}", "Text"))
+  rules = List.filled_by(count, n => "x{n} exactly when f{n}")
+  Design.new("Wide", fields, rules).converters("OldWide").size
+}
+
+test "independent variants add to the text's size" {
+  expect size_for_pairs(80) < 3 * size_for_pairs(40)
 }
