@@ -251,8 +251,12 @@ fn Writer.at_least(self, needed: Int, operands: [Text]) -> Text {
   "[{operands.join(", ")}].count(is{@names.new} => is{@names.new}) >= {needed}"
 }
 
-// Writes a string literal. Stet refuses some characters in a source file, so it's all plain ASCII.
-fn quoted(text: Str) -> Text { "\"{text.char_list().map(c => escaped(c)).join("")}\"" }
+// Writes a string literal. Stet refuses some characters in a source file, and a long run of spaces
+// in a package's.
+fn quoted(text: Str) -> Text {
+  inside = text.char_list().map(c => escaped(c)).join("").replace("  ", ` \x20`)
+  "\"{inside}\""
+}
 
 fn escaped(c: Char) -> Text {
   match c {

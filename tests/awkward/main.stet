@@ -103,7 +103,13 @@ fn nested(depth: Int, wrap: fn(Text, Int) -> Text) -> Text {
   rule
 }
 
-const spaces = "a\t\r\n{" ".repeat(500)}or b\n"
+const spaces = "a\t\r\n\u{c}{" ".repeat(501)}or b\n"
+
+// This has the same rule.
+const spaces_check = `
+  spaced = SpacedConverter.report([OldSpaced { a: false, b: false, c: false }])[0].broken_rules
+  if spaced != ["a\t\r\n\u{c}{" ".repeat(501)}or b\n"] { panic("a rule's spaces changed") }
+  `
 
 fn other_trials() -> List<Trial> {
   flags = [flag("a"), flag("b"), flag("c")]
@@ -202,6 +208,7 @@ fn main() {
   for trial in all { trial.print() }
 
   Console.print("fn main() \{")
+  for line in spaces_check.lines() { Console.print("  {line}") }
   for trial in all {
     Console.print("  if not comes_back_{trial.name}() \{ panic(\"{trial.name} changed\") }")
   }
