@@ -262,6 +262,11 @@ BadOldType is Shown {
 // Writes source to put beside the declarations, with converters between the user's old record type
 // and the new one, and a report. The old type's name may include its module, as in "legacy.Order".
 pub fn Design.converters(self, old_type: Str) -> Text fails BadOldType {
+  claim succeeds
+    == (not old_type.is_empty()
+      and old_type != @description.name
+      and every variant in @description.variants { variant.type_name != old_type })
+
   if old_type.is_empty() { fail :empty }
   if old_type == @description.name { fail :same_as_new_type(old_type) }
   if @description.variants.any(variant => variant.type_name == old_type) {

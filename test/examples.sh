@@ -1,5 +1,5 @@
 #!/bin/sh
-# Releases a program that uses and tests the written converters of a few designs.
+# Releases a program that tests the written converters of a few designs, and proves Order's.
 . test/standalone.inc
 
 echo 'pub data Parcel { sent: Bool, label: Text? }' > src/legacy.stet
@@ -7,6 +7,7 @@ generate examples > src/types.stet
 cp "$package/tests/examples/program.stet.in" src/main.stet
 cleanly release
 grep -q 'tests passed' ../report
+grep -q '^Proved  *3 claims' ../report
 
 # Changes the old types by a sed command, and expects an error that says this.
 expect_refused() {

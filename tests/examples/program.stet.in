@@ -8,10 +8,33 @@ import ./types {
   SaleConverter,
 }
 
+// The rules of README.md's Order, written again by hand.
+spec fn is_legal(order: OldOrder) -> Bool {
+  (order.receipt is not none) == order.paid
+    and (order.tracking is not none) == order.shipped
+    and (order.paid or not order.shipped)
+}
+
+// A legal record converts, and converts back unchanged. An illegal one is refused.
+fn round_trip(order: OldOrder) -> OldOrder {
+  claim succeeds == is_legal(order)
+  claim if succeeds { result == order }
+
+  OrderConverter.to_old(OrderConverter.to_new(order))
+}
+
+// Every value converts to a legal record, and from that to the same value again.
+fn reverse_round_trip(order: Order) -> (OldOrder, Order) {
+  claim succeeds and is_legal(result.0) and result.1 == order
+
+  record = OrderConverter.to_old(order)
+  (record, OrderConverter.to_new(record))
+}
+
 fn main() {
   order = OldOrder { id: "A-1" }
   Console.print("{OrderConverter.report([order])}")
-  Console.print("{OrderConverter.to_old(OrderConverter.to_new(order))}")
+  Console.print("{reverse_round_trip(OrderConverter.to_new(round_trip(order)))}")
 }
 
 test "a shipped order converts, and converts back" {
