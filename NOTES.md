@@ -10,6 +10,9 @@
 - **What is "most informative"?** The field whose answer leaves the fewest combinations of the other
   fields open. A field is open if what's left of the rules still mentions it, so one that has become
   free isn't. That is a greedy choice, so the cases are few but not always the fewest possible.
+- **May the old type be a `unique type`?** The written converters read their argument and copy it, so
+  the text doesn't compile for one. The alternative is to `take` the argument, which uses up a record
+  that's refused, and makes some callers write `copy`.
 
 ## Rules that must always hold
 1. Every legal record belongs to exactly one case of each variant.

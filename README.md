@@ -2,7 +2,8 @@
 
 Turns a record full of flags and optional fields, plus rules about their combinations, into variants
 that can express only the legal states. You get a description of the new type, converters both ways,
-and a report of the existing records that fit no case.
+and a report of the existing records that fit no case. It can also write those out as source, for
+your own record type.
 
 Add it to a Stet program with `stet add PATH/TO/THIS/FOLDER local/variants`, and then:
 
@@ -58,6 +59,113 @@ it's now paid, and converts back: true
 
 demo/main.stet is a longer program, which starts from a record type of its own.
 
+## A whole migration
+
+Say that your program has this old type. A flag is a Bool, an optional field is an optional of its
+type, and a required field has its type. They can be in any order.
+
+```stet
+// src/legacy.stet
+pub data Order {
+  id: Text,
+  paid: Bool = false,
+  shipped: Bool = false,
+  receipt: Text? = none,
+  tracking: Text? = none,
+  gift_note: Text? = none,
+}
+```
+
+Add the package, and write a program that prints the new type's module. `design.converters` takes the
+old type's name as that module will know it.
+
+```stet
+// src/writer/main.stet
+import local/variants { Design, flag, optional, required }
+
+fn main() {
+  fields = [
+    required("id", "Text"),
+    flag("paid"),
+    flag("shipped"),
+    optional("receipt", "Text"),
+    optional("tracking", "Text"),
+    optional("gift_note", "Text"),
+  ]
+
+  design = Design.new("Order", fields, [
+    "receipt exactly when paid",
+    "tracking exactly when shipped",
+    "if shipped then paid",
+  ])
+
+  Console.print("import ./legacy\n")
+  Console.print(design.description.declarations())
+  Console.print(design.converters("legacy.Order"))
+}
+```
+
+Run it. What it prints doesn't need the package, so you can remove both, unless the rules may change.
+
+```sh
+stet run src/writer/main.stet > src/orders.stet
+rm -r src/writer
+stet remove local/variants
+```
+
+Now list the records that need mending, and convert the rest:
+
+```stet
+// src/main.stet
+import ./legacy
+import ./orders { OrderConverter }
+
+fn main() {
+  existing = [
+    legacy.Order { id: "A-1", paid: true, shipped: true, receipt: "R-7", tracking: "ZX81" },
+    legacy.Order { id: "A-2", shipped: true },
+  ]
+
+  for misfit in OrderConverter.report(existing) { Console.print("{misfit}") }
+
+  for before in existing {
+    order = OrderConverter.to_new(before) catch e {
+      Console.print("{before.id} stays behind, since it breaks {e.broken_rules.size} rules")
+      continue
+    }
+
+    is_unchanged = OrderConverter.to_old(order) == before
+    Console.print("{order.id} is now {order.state}, and converts back: {is_unchanged}")
+  }
+}
+```
+
+That prints:
+
+```text
+record 1 breaks "tracking exactly when shipped", and breaks "if shipped then paid"
+A-1 is now shipped("R-7", "ZX81"), and converts back: true
+A-2 stays behind, since it breaks 2 rules
+```
+
+| The text has | What it does |
+|-|-|
+| `OrderConverter.to_new(record)` | Converts an old record, or fails with an `OrderIllegalRecord`. That has the `broken_rules`, in order, and just as you wrote them. |
+| `OrderConverter.to_old(order)` | Converts back, and restores the fields that the new type doesn't store. It can't fail. |
+| `OrderConverter.report(records)` | Lists an `OrderMisfit` for each illegal record, with its `index`, from 0, and its `broken_rules`. |
+
+- The text doesn't compile if the old type has a field that you didn't declare, even one with a
+  default, or lacks one that you did.
+- The converters copy their argument, and never compare or show a value. So a field can have any type
+  that can be copied, but the old type can't be a `unique type`. If it's in another module, its fields
+  have to be public.
+- The three types' names start with the new type's, so several designs' texts can share a module. One
+  gets `_2`, `_3` and so on if the old type has it, or it's part of a field's type. The package can't
+  see the rest of your module, so don't give those names to anything else there. Nor should a constant
+  there be named like the text's locals, such as `oldOrder`.
+- Each variant adds to the text's size. Stet checks the text of 500 small variants, or of one with
+  1,000 cases, in a few seconds. One with 4,000 cases takes most of a minute, and 16,000 far longer.
+
 ## Rules
 
 A field's name means that the flag is set, or that the field has a value. Put a name in single or
@@ -79,7 +187,8 @@ inside another needs parentheses. Nesting is limited to 500 levels.
 |-|-|
 | `Design.new(name, fields, rules)` | Works out the variants. It fails for a repeated field, a rule that it can't read, or rules that no record satisfies, and then names those that conflict. |
 | `design.description` | The `shared` fields and the `variants`, as data. Each case has its `name`, the `fields` that it holds, and the old fields that it has `fixed` as on or off. |
-| `design.description.declarations()` | The same, as Stet's type declarations. They compile if your names are valid there, as `Paid` and `u8` aren't. |
+| `design.description.declarations()` | The same, as Stet's type declarations. Names are printed as given, so they compile if yours are valid there, as `Paid` and `u8` aren't. |
+| `design.converters(old_type)` | Writes converters and a report for your own record type, to put beside the declarations. It fails if that name is empty, or is the new type's or a variant's type's. |
 | `design.to_new(record)` | Converts an old record, or fails with all that's wrong with it. |
 | `design.to_old(value)` | Converts a value back. It fails if the value doesn't have just the shared fields and its cases'. |
 | `design.report(records)` | Lists each record that fits no case, with its position and problems. |
@@ -93,7 +202,9 @@ problem, and is never dropped.
 ## How it splits
 
 - A field that no rule restricts, or that's the same in every legal record, is factored out.
-- Groups of rules that share no other field get a variant each, so their cases don't multiply.
+- Groups of rules that share no other field get a variant each, so their cases don't multiply. That goes
+  by what the rules mention, so a needless rule may join two variants, as "if shipped and wrapped then
+  paid" does beside "if shipped then paid" and "if wrapped then gift".
 - A group is split on the field whose answer leaves the least open, and so on down. A field that's
   still free in a case stays a Bool or an optional there.
 
@@ -102,9 +213,10 @@ or two with a rule for each field, and a minute with a rule for each pair. A mil
 are checked, or converted both ways, in about a second.
 
 Some rules need a number of cases that doubles with each field, and 16,000 cases take ten seconds.
-Pass `max_cases: 100` to `Design.new` to have it fail when a variant needs more. That doesn't bound
-time or memory for rules that are made to be hard. Each `exactly` that's nested in another doubles a
-rule's size, so 22 levels take gigabytes. Run a stranger's rules under limits of your own.
+Pass `max_cases: 100` to `Design.new` to have it fail when a variant needs more. There's no limit on
+work, so that doesn't bound time or memory for rules that are made to be hard. Each `exactly` that's
+nested in another doubles a rule's size, so 22 levels take gigabytes. Run a stranger's rules under
+limits of your own.
 
 ## How a case gets its name
 
@@ -140,7 +252,7 @@ For any fields and any rules, once the rules have been read from their text:
   have a number after it. Those fields bring all the others that it turns on, and none that it turns
   off, and none of them brings another. No two cases of a variant have the same name.
 
-The converters are generic, and their proofs are checked for values of Text and of the demo's type.
+The package's own converters are generic, and their proofs are checked for values of Text and of the demo's type.
 The round trips are in proved.stet, and are checked for Text. The proofs cover calls that return, and
 it isn't proved that `Design.new` does. Nothing above relies on a check of the answer at run time.
 
@@ -160,4 +272,27 @@ These are only tested, most by trying every record and value of random designs a
   and when a name gets a number and which. So are the variants' names, and the order of variants and
   of cases.
 - Which problems a report gives for a record, and the reason that `to_old` gives for a refusal.
-- That another project can add the package and be released. test/importing.sh tries the example above.
+- That another project can add the package and be released. test/importing.sh tries the first example.
+
+### The written text
+
+The claims above are about the package's own calls. The text is written from the same cases and rules,
+but **it isn't proved for every design that the text does the same.** Two things are proved:
+
+- `design.converters` fails exactly when the name is empty, or is the new type's or a variant's type's.
+- In the text for the Order above, `to_new` accepts exactly the legal records, and `to_old` gives each
+  back unchanged. Every Order converts to a legal record, and from that to the same Order. Those claims
+  are in tests/examples/program.stet.in, and you can state the same of your own text.
+
+The rest is only tested, by scripts in test/ that compile the text in a project without the package:
+
+- That it accepts and refuses the same records as the package, with the same cases, values, broken
+  rules and report, and converts every value back. compared.sh tries every record of 150 random designs.
+- That it compiles without warnings and can be released. awkward.sh tries keywords for names, clashing
+  names, 20 types of value, and very deep and long rules. large.sh tries 40 variants, and 256 cases.
+- That it doesn't compile with a field too many or too few, and can be released under
+  `must not panic`, in examples.sh.
+- That the migration above runs as shown, in migrating.sh.
+
+tests/writing.tests checks the reason for a refusal, that a design gives the same text again, and that
+variants only add to its size.

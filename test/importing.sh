@@ -7,9 +7,9 @@ package=$PWD
 scratch=$(mktemp -d)
 trap 'rm -rf "$scratch"' EXIT
 
-# Prints README.md's block of code in this language.
+# Prints README.md's first block of code in this language.
 readme_block() {
-  sed -n "/^\`\`\`$1\$/,/^\`\`\`\$/p" "$package/README.md" | sed '1d;$d'
+  sed -n "/^\`\`\`$1\$/,/^\`\`\`\$/p" "$package/README.md" | sed '1d;/^```$/,$d'
 }
 
 # Releases the program that's on standard input.
@@ -33,7 +33,7 @@ expect_no_proofs
 readme_block text > ../expected
 out/main | diff ../expected -
 
-# The demo makes every call.
+# The demo makes every call but `converters`, which test/migrating.sh releases.
 release < "$package/demo/main.stet"
 expect_no_proofs
 
