@@ -1,6 +1,9 @@
 # Notes
 
 ## Open questions about the spec
+- **May `split_on` list a field that no rule mentions?** The ticket splits any listed field that's
+  free, but the spec says that such a field never causes a split (rule 4). The spec wins, so the call
+  fails and names the field. A caller who wants that split can add a rule such as `gift or not gift`.
 - **One variant type, or several?** The spec says that independent options stay options. Two
   groups of rules that have nothing to do with each other are independent too, and one list of
   cases would have to multiply them out. So each group gets a variant type of its own, and
@@ -10,15 +13,12 @@
 - **What is "most informative"?** The field whose answer leaves the fewest combinations of the other
   fields open. A field is open if what's left of the rules still mentions it, so one that has become
   free isn't. That is a greedy choice, so the cases are few but not always the fewest possible.
-- **May the old type be a `unique type`?** The written converters read their argument and copy it, so
-  the text doesn't compile for one. The alternative is to `take` the argument, which uses up a record
-  that's refused, and makes some callers write `copy`.
 
 ## Rules that must always hold
 1. Every legal record belongs to exactly one case of each variant.
 2. A legal record that is converted, and converted back, is unchanged.
 3. Every value of the new description satisfies the original rules.
-4. A field that no rule mentions never causes a split.
+4. A field that no rule mentions never causes a split, even if it's listed in `split_on`.
 5. The report lists every record that fits no case, and no other.
 6. A case's name hides nothing: each field that the case turns on is in its name, or is brought by a
    field that is. README.md says what "brings" means.
@@ -31,12 +31,23 @@
     silently, so the text doesn't compile for an old type with a field too many or too few.
 12. Every value of the printed type converts to a record that satisfies the rules, and from that to
     the same value again.
+13. A field in `split_on` is never a Bool or an optional in the new type. Other fields stay as they
+    would be with no list.
+14. `split_on` never changes which records are legal, or what a report says. An empty list changes
+    no answer, and nor does a list's order or a repeat in it.
 
 ## Other rules
 - Of two equally informative fields, a flag is split on before an optional field, and then the one
   that was declared first.
 - A variant's cases are in order of how many fields they turn on. The variants are in the order of
   their first flags, and those with no flag come last.
+- Where `split_on` makes cases that turn on equally many fields, those with the earlier field on come
+  first. Flags are earlier than optional fields, and otherwise it goes by how they were declared.
+- A rule mentions a field if its text has the name, even where that makes no difference, as in
+  `at most 2 of (a, b)`. A listed field that would be shared as a Bool or an optional gets a variant of
+  its own, so a lone variant beside it is no longer named `state`.
+- `split_on` is checked after the fields and the rules, and before the limit on cases. Of several names
+  that can't be followed, the failure has the one that sorts first.
 - A variant's name that would clash with a field's or another variant's gets `_2`, `_3` and so on.
   So does its type's name, if another variant has it or it's part of a field's type.
 - A rule may mention a required field, which is always on. It can't mention a field whose name is
