@@ -6,7 +6,9 @@ import ./simplifying { matches }
 
 const options = SplitOptions { preferred: letters, max_cases: none }
 
-fn layout_of(rule: Str) -> Layout { lay_out(parser.parse(rule, Set.of(letters)), options) }
+fn layout_of(rule: Str) -> Layout {
+  lay_out(parser.parse(rule, Set.of(letters)).condition, options)
+}
 
 fn case_counts(rule: Str) -> List<Int> { layout_of(rule).variants.map(cases => cases.size) }
 

@@ -17,75 +17,79 @@ pub spec fn is_about(condition: Condition, fields: Set<Text>) -> Bool {
   }
 }
 
-// A name that isn't in `fields` is refused, or a typo would be a field that's never on.
-pub fn parse(text: Str, fields: Set<Text>) -> Condition fails ParseError {
-  claim if succeeds { is_about(result, fields) }
+// `names` has each field that the text names. The condition may not mention them all, since a count
+// such as "at most 2 of (a, b)" is read as a constant.
+pub data Parsed { condition: Condition, names: Set<Text> }
 
-  var input = scan.new(text)
-  condition = parse_rule(edit input, fields) catch TooDeep(_) {
+// A name that isn't in `fields` is refused, or a typo would be a field that's never on.
+pub fn parse(text: Str, fields: Set<Text>) -> Parsed fails ParseError {
+  claim if succeeds { is_about(result.condition, fields) }
+
+  var input = scan.new(text), names = Set<Text>()
+  condition = parse_rule(edit input, fields, edit names) catch TooDeep(_) {
     fail input.error("the rule is nested too deeply")
   }
 
   input.expect_end()
-  condition
+  Parsed { condition, names }
 }
 
-fn parse_rule(edit input: Scanner, fields: Set<Text>) -> Condition {
+fn parse_rule(edit input: Scanner, fields: Set<Text>, edit names: Set<Text>) -> Condition {
   claim if succeeds { is_about(result, fields) }
 
   if eat_phrase(edit input, "if") {
-    premise = parse_either(edit input, fields)
+    premise = parse_either(edit input, fields, edit names)
     expect_word(edit input, "then")
-    return conditions.implies(premise, parse_either(edit input, fields))
+    return conditions.implies(premise, parse_either(edit input, fields, edit names))
   }
 
-  left = parse_either(edit input, fields)
+  left = parse_either(edit input, fields, edit names)
   if eat_phrase(edit input, "exactly when") {
-    conditions.equivalent(left, parse_either(edit input, fields))
+    conditions.equivalent(left, parse_either(edit input, fields, edit names))
   } else if eat_phrase(edit input, "only when") {
-    conditions.implies(left, parse_either(edit input, fields))
+    conditions.implies(left, parse_either(edit input, fields, edit names))
   } else {
     left
   }
 }
 
-fn parse_either(edit input: Scanner, fields: Set<Text>) -> Condition {
+fn parse_either(edit input: Scanner, fields: Set<Text>, edit names: Set<Text>) -> Condition {
   claim if succeeds { is_about(result, fields) }
 
-  var parts: List<Condition> = [parse_both(edit input, fields)]
-  while eat_phrase(edit input, "or") { parts.push(parse_both(edit input, fields)) }
+  var parts: List<Condition> = [parse_both(edit input, fields, edit names)]
+  while eat_phrase(edit input, "or") { parts.push(parse_both(edit input, fields, edit names)) }
   conditions.any_of(parts)
 }
 
-fn parse_both(edit input: Scanner, fields: Set<Text>) -> Condition {
+fn parse_both(edit input: Scanner, fields: Set<Text>, edit names: Set<Text>) -> Condition {
   claim if succeeds { is_about(result, fields) }
 
-  var parts: List<Condition> = [parse_term(edit input, fields)]
-  while eat_phrase(edit input, "and") { parts.push(parse_term(edit input, fields)) }
+  var parts: List<Condition> = [parse_term(edit input, fields, edit names)]
+  while eat_phrase(edit input, "and") { parts.push(parse_term(edit input, fields, edit names)) }
   conditions.all_of(parts)
 }
 
-fn parse_term(edit input: Scanner, fields: Set<Text>) -> Condition {
+fn parse_term(edit input: Scanner, fields: Set<Text>, edit names: Set<Text>) -> Condition {
   max_depth 500  // This keeps the parser, and all that walks a condition, within the stack.
 
   claim if succeeds { is_about(result, fields) }
 
-  if eat_phrase(edit input, "not") { return parse_term(edit input, fields).negated() }
+  if eat_phrase(edit input, "not") { return parse_term(edit input, fields, edit names).negated() }
 
   if input.eat_token("(") {
-    inner = parse_rule(edit input, fields)
+    inner = parse_rule(edit input, fields, edit names)
     input.expect_token(")")
     return inner
   }
 
   if eat_phrase(edit input, "at least") {
-    conditions.at_least(parse_count(edit input), parse_list(edit input, fields))
+    conditions.at_least(parse_count(edit input), parse_list(edit input, fields, edit names))
   } else if eat_phrase(edit input, "at most") {
-    conditions.at_most(parse_count(edit input), parse_list(edit input, fields))
+    conditions.at_most(parse_count(edit input), parse_list(edit input, fields, edit names))
   } else if eat_phrase(edit input, "exactly") {
-    conditions.exactly(parse_count(edit input), parse_list(edit input, fields))
+    conditions.exactly(parse_count(edit input), parse_list(edit input, fields, edit names))
   } else {
-    :field(parse_name(edit input, fields), true)
+    :field(parse_name(edit input, fields, edit names), true)
   }
 }
 
@@ -100,25 +104,26 @@ fn parse_count(edit input: Scanner) -> Size {
   fail input.error_at(start, "expected a count, such as one or 2")
 }
 
-fn parse_list(edit input: Scanner, fields: Set<Text>) -> List<Condition> {
+fn parse_list(edit input: Scanner, fields: Set<Text>, edit names: Set<Text>) -> List<Condition> {
   claim if succeeds {
     every part in result { is_about(part, fields) }
   }
 
   expect_word(edit input, "of")
   input.expect_token("(")
-  var parts: List<Condition> = [parse_rule(edit input, fields)]
-  while input.eat_token(",") { parts.push(parse_rule(edit input, fields)) }
+  var parts: List<Condition> = [parse_rule(edit input, fields, edit names)]
+  while input.eat_token(",") { parts.push(parse_rule(edit input, fields, edit names)) }
   input.expect_token(")")
   parts
 }
 
-fn parse_name(edit input: Scanner, fields: Set<Text>) -> Text {
+fn parse_name(edit input: Scanner, fields: Set<Text>, edit names: Set<Text>) -> Text {
   start = token_start(edit input)
   name =
     eat_quoted(edit input, "'") else eat_quoted(edit input, "\"") else input.eat_word(word_bytes)
   if name.is_empty() { fail input.error_at(start, "expected a field") }
   if not fields.has(name) { fail input.error_at(start, "there is no field named {name}") }
+  names.add(name)
   name
 }
 

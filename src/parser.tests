@@ -4,7 +4,7 @@ const abc: List<Text> = ["a", "b", "c"]
 
 // The records that a rule allows, each written as the fields that are on, or "-" for none.
 fn allowed(rule: Str) -> Text {
-  condition = parse(rule, Set.of(abc))
+  condition = parse(rule, Set.of(abc)).condition
   combinations(abc)
     .filter(on => condition.holds(on))
     .map(on => if on.is_empty() { "-" } else { on.keys().join("") })
@@ -60,10 +60,20 @@ test "a rule that's unfinished, or could be read in two ways, is refused" {
 test "a name may start like a keyword, and any other can be quoted" {
   names: List<Text> = ["notes", "at", "only", "not", "größe", "driver's id"]
   rule = `notes and at and only and 'not' and 'größe' and "driver's id"`
-  expect parse(rule, Set.of(names)).names().keys() == names
+  expect parse(rule, Set.of(names)).condition.names().keys() == names
 }
 
 test "deep nesting is read until it would threaten the stack" {
   expect allowed("(".repeat(400) + "a" + ")".repeat(400)) == allowed("a")
   expect complaint(each("(", "not ").repeat(100_000)).ends_with("the rule is nested too deeply")
+}
+
+fn names_in(rule: Str) -> Text { parse(rule, Set.of(abc)).names.keys().join(" ") }
+
+// A name counts even where it makes no difference.
+test names_in {
+  "b or not b"                    => "b"
+  `if 'c' then "a"`               => "c a"
+  "at most 2 of (a, b)"           => "a b"
+  "c and not at least 2 of ((a))" => "c a"
 }

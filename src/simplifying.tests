@@ -28,7 +28,7 @@ test "a condition means the same as its requirements, and as its reduced form" (
 
 test "one fixed field leads to the next" {
   rule = "a and (if a then b) and at most one of (b, c) and (c or d or e)"
-  reduced = reduce(parser.parse(rule, Set.of(letters)))
+  reduced = reduce(parser.parse(rule, Set.of(letters)).condition)
   expect reduced.fixed == Map.of_pairs([("a", true), ("b", true), ("c", false)])
-  expect reduced.rest == parser.parse("d or e", Set.of(letters))
+  expect reduced.rest == parser.parse("d or e", Set.of(letters)).condition
 }

@@ -2,7 +2,7 @@ import random
 import ./parser
 import ./samples { combinations, letters, random_condition }
 
-fn rule(text: Str) -> Condition { parser.parse(text, Set.of(letters)) }
+fn rule(text: Str) -> Condition { parser.parse(text, Set.of(letters)).condition }
 
 test "the searches agree with trying every record" (seed: u64) {
   var rng = random.new(seed)

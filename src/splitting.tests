@@ -4,7 +4,10 @@ import ./samples { combinations, letters, random_condition }
 import ./simplifying { matches }
 
 fn cases_of(rule: Str, max_cases: Int? = none) -> List<Settings> {
-  split(parser.parse(rule, Set.of(letters)), SplitOptions { preferred: letters, max_cases })
+  split(parser.parse(rule, Set.of(letters)).condition, SplitOptions {
+    preferred: letters,
+    max_cases,
+  })
 }
 
 // Writes each case as its fixed fields, with a capital for one that's on.
