@@ -19,6 +19,8 @@ pub type DesignError =
   | bad_rule(rule: Text, line: Int, column: Int, message: Text)
   | contradiction(rules: List<Text>)  // No record is legal, and each of these plays a part in that.
   | too_many_cases(max_cases: Int)
+  | unknown_split(Text)      // `split_on` has a name that's no field's.
+  | unmentioned_split(Text)  // It has a field that no rule mentions.
 
 DesignError is Shown {
   fn text(self) -> Text {
@@ -28,6 +30,8 @@ DesignError is Shown {
       :contradiction(rules) => "no record can satisfy these rules: {rules.join("; ")}"
       :too_many_cases(max_cases) =>
         "a variant needs more cases than max_cases, which is {max_cases}"
+      :unknown_split(name) => "can't split on {name}, since there is no field named {name}"
+      :unmentioned_split(name) => "can't split on {name}, since no rule mentions it"
     }
   }
 }
@@ -92,11 +96,13 @@ spec fn Design.names_well(self, case: Case) -> Bool {
 
 // Works out the variants for a record with these fields. README.md has the language of the rules.
 // Some rules need a number of cases that doubles with each field, which `max_cases` guards against.
+// The cases say whether each field in `split_on` is on, so it's never a Bool or an optional.
 pub fn Design.new(
   name: Str,
   fields: List<Field>,
   rules: List<Text>,
   max_cases: Int? = none,
+  split_on: List<Text> = [],
 ) -> Design fails DesignError {
   claim if succeeds { result.rules.map(rule => rule.text) == rules }
   claim if succeeds {
@@ -145,7 +151,10 @@ pub fn Design.new(
   }
 
   options = splitting.SplitOptions { preferred: descriptions.flags_first(fields), max_cases }
-  layout = layouts.lay_out(ruling.combined(parsed, kinds), options) catch e {
+  wanted = fields_to_split(split_on, options.preferred, kinds, parsed)
+  layout = {
+    layouts.split_further(layouts.lay_out(ruling.combined(parsed, kinds), options), wanted, options)
+  } catch e {
     fail :too_many_cases(e.max_cases)
   }
 
@@ -175,6 +184,24 @@ fn kinds_of(fields: [Field]) -> Map<Text, Kind> fails DesignError {
   }
 
   kinds
+}
+
+// Returns the listed fields that aren't required, once each, and in the order of `all_names`.
+fn fields_to_split(
+  split_on: [Text],
+  all_names: [Text],
+  kinds: Map<Text, Kind>,
+  rules: [ruling.Rule],
+) -> List<Text> fails DesignError {
+  // The names are sorted so that the list's order can't change which one is refused.
+  for name in split_on.sorted() {
+    kind = kinds.get(name) else fail :unknown_split(name)
+    if kind is not :required and not rules.any(rule => rule.names.has(name)) {
+      fail :unmentioned_split(name)
+    }
+  }
+
+  all_names.filter(name => split_on.has(name) and kinds.get(name) is not some(:required))
 }
 
 // Returns all that's wrong with an old record, which is nothing if it's legal.

@@ -2,7 +2,9 @@
 import ./conditions { Condition, is_true, mentions }
 import ./simplifying { Settings, agrees, given }
 import ./solving { constant_fields, independent_groups, untied }
-import ./splitting { SplitOptions, TooManyCases, match_count, split, splits_on }
+import ./splitting {
+  SplitOptions, TooManyCases, match_count, split, split_on_field, splits_on, would_exceed,
+}
 
 pub data Layout { fixed: Settings, variants: List<List<Settings>> }
 
@@ -79,6 +81,42 @@ pub fn lay_out(condition: Condition, options: SplitOptions) -> Layout fails TooM
   Layout { fixed, variants }
 }
 
+// Splits a layout's cases until none of them leaves one of these fields free.
+pub fn split_further(take layout: Layout, names: [Text], options: SplitOptions) -> Layout
+    fails TooManyCases {
+  if names.is_empty() { return layout }
+
+  // A field that's free in every record depends on no other, so it gets a variant of its own.
+  var variants = take layout.variants
+  for name in names {
+    if not layout.fixed.has(name) and not variants.any(cases => is_split(cases, name)) {
+      variants.push(split_on_field([Settings()], name))
+    }
+  }
+
+  if options.max_cases is some(max_cases)
+      and variants.any(cases => would_exceed(cases, own_names(cases, names), max_cases)) {
+    fail TooManyCases { max_cases }
+  }
+
+  variants = variants.map(cases => split_on_own(cases, names))
+  variants.sort_by(cases => first_position(cases, options.preferred))
+  Layout { fixed: layout.fixed, variants }
+}
+
+fn is_split(cases: [Settings], name: Str) -> Bool { cases.any(case => case.has(name)) }
+
+fn own_names(cases: [Settings], names: [Text]) -> List<Text> {
+  names.filter(name => is_split(cases, name))
+}
+
+// Splits a variant on each of these fields that belongs to it.
+fn split_on_own(cases: [Settings], names: [Text]) -> List<Settings> {
+  var finer = copy cases
+  for name in own_names(cases, names) { finer = split_on_field(finer, name) }
+  simplest_first(finer)
+}
+
 // Divides a condition into groups. A field that makes no difference doesn't hold two together.
 fn unrelated_groups(condition: Condition) -> List<Condition> {
   claim every on: SpecSet<Text> {
@@ -99,7 +137,7 @@ fn unrelated_groups(condition: Condition) -> List<Condition> {
 }
 
 fn first_position(cases: [Settings], preferred: [Text]) -> Int {
-  preferred.find_where(name => cases.any(case => case.has(name))) else preferred.size
+  preferred.find_where(name => is_split(cases, name)) else preferred.size
 }
 
 fn simplest_first(take cases: List<Settings>) -> List<Settings> {

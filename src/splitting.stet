@@ -108,6 +108,33 @@ fn combine(
   cases + off_cases.map(case => with_setting(case, name, false))
 }
 
+// Replaces each case that leaves this field free by one with it on, and one with it off.
+pub fn split_on_field(cases: [Settings], name: Str) -> List<Settings> {
+  var finer = List<Settings>()
+  for case in cases {
+    if case.has(name) {
+      finer.push(case)
+    } else {
+      finer.push(with_setting(case, name, true))
+      finer.push(with_setting(case, name, false))
+    }
+  }
+
+  finer
+}
+
+// Says whether splitting on all these fields would give too many cases, without making any.
+pub fn would_exceed(cases: [Settings], names: [Text], max_cases: Int) -> Bool {
+  var room = max_cases
+  for case in cases {
+    needed = Int(2).checked_pow(names.count(name => not case.has(name))) else return true
+    if needed > room { return true }
+    room -= needed
+  }
+
+  false
+}
+
 fn with_setting(take case: Settings, name: Str, is_on: Bool) -> Settings {
   claim if not (old case).has(name) {
     every on: SpecSet<Text> {
