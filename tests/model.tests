@@ -93,14 +93,15 @@ fn check_variants(variants: [Variant], fields: [Field]) {
   }
 }
 
-// A field is in a variant just if it varies, and switching it can make a legal record illegal.
-fn check_factoring(description: Description, field: Field, legal: [Record<Text>]) {
+// A field is in a variant just if it varies, and either it's listed or switching it can make a
+// legal record illegal.
+fn check_factoring(description: Description, field: Field, legal: [Record<Text>], is_listed: Bool) {
   with_field = legal.filter(record => Rule.on(field.name).is_true(record))
   varies = 0 < with_field.size < legal.size
   is_free = with_field.size * 2 == legal.size
     and with_field.all(record => legal.has(without(record, field.name)))
   expect description.variants.count(variant => is_split_on(variant, field.name))
-    == Int(varies and not is_free)
+    == Int(varies and (is_listed or not is_free))
   expect description.fixed.has(field.name) == (not varies and field.kind is not :required)
 }
 
@@ -127,16 +128,77 @@ fn without(take record: Record<Text>, name: Str) -> Record<Text> {
   record
 }
 
+// What a record's case says of it, and which fields that leaves it to store.
+fn shape_of(design: Design, record: Record<Text>) -> (Map<Text, Bool>, Set<Field>) {
+  var fixed = design.description.fixed, stored = Set.of(design.description.shared)
+  for at, name in design.to_new(record).cases {
+    case = design.description.variants[at].cases.first_where(each => each.name == name)
+      else panic("a value names a case")
+    for field, is_on in case.fixed { fixed[field] = is_on }
+    stored.extend(case.fields)
+  }
+
+  (fixed, stored)
+}
+
+// A record's case is the one that it has with no list, and also says whether each listed field is
+// on.
+fn check_split(design: Design, unlisted: Design, split_on: [Text], record: Record<Text>) {
+  (before, stored_before) = shape_of(unlisted, record)
+  var fixed = before, stored = Set<Field>()
+  for field in stored_before {
+    if field.kind is :required or not split_on.has(field.name) {
+      stored.add(field)
+      continue
+    }
+
+    fixed[field.name] = Rule.on(field.name).is_true(record)
+    if record.values.has(field.name) { stored.add(required(field.name, field.type_name)) }
+  }
+
+  expect shape_of(design, record) == (fixed, stored)
+}
+
+// Checks the design with no list, and then with a random one.
 fn check_design(edit rng: random.Rng, fields: List<Field>, rules: [Rule]) {
   texts = rules.map(rule => rule.written(edit rng))
-  records = every_record(fields)
-  legal = records.filter(record => rules.all(rule => rule.is_true(record)))
+  legal = every_record(fields).filter(record => rules.all(rule => rule.is_true(record)))
   if legal.is_empty() {
     expect Design.new("T", fields, texts) fails :contradiction(_)
     return
   }
 
-  design = Design.new("T", fields, texts)
+  check_promises(fields, rules, texts, [])
+
+  allowed = fields.filter(field => can_be_listed(field, rules))
+  var split_on = allowed.flat_map(field => List.filled(rng.below(3), field.name))
+  rng.shuffle(edit split_on)
+  check_promises(fields, rules, texts, split_on)
+
+  design = Design.new("T", fields, texts, split_on: split_on)
+  unlisted = Design.new("T", fields, texts)
+  for record in legal { check_split(design, unlisted, split_on, record) }
+  expect Design.new("T", fields, texts, split_on: Set.of(split_on).keys().sorted()).description
+    == design.description
+
+  if rng.choice(fields.filter(field => not allowed.has(field))) is some(field) {
+    expect Design.new(
+      "T",
+      fields,
+      texts,
+      split_on: split_on + [field.name],
+    ) fails :unmentioned_split(field.name)
+  }
+}
+
+fn can_be_listed(field: Field, rules: [Rule]) -> Bool {
+  field.kind is :required or rules.any(rule => rule.mentions(field.name))
+}
+
+fn check_promises(fields: List<Field>, rules: [Rule], texts: List<Text>, split_on: List<Text>) {
+  records = every_record(fields)
+  legal = records.filter(record => rules.all(rule => rule.is_true(record)))
+  design = Design.new("T", fields, texts, split_on: split_on)
   values = every_value(design.description)
 
   // The new type has one value for each legal record, and no others.
@@ -162,12 +224,12 @@ fn check_design(edit rng: random.Rng, fields: List<Field>, rules: [Rule]) {
   for field in fields {
     is_mentioned = rules.any(rule => rule.mentions(field.name))
     expect is_mentioned or design.description.shared.has(field)
-    check_factoring(design.description, field, legal)
+    check_factoring(design.description, field, legal, split_on.has(field.name))
   }
 
   if design.description.variants.map(variant => variant.cases.size).max() is some(most) {
-    expect Design.new("T", fields, texts, max_cases: most).description == design.description
-    expect Design.new("T", fields, texts, max_cases: most - 1) fails :too_many_cases(_)
+    expect Design.new("T", fields, texts, most, split_on).description == design.description
+    expect Design.new("T", fields, texts, most - 1, split_on) fails :too_many_cases(_)
   }
 
   check_variants(design.description.variants, fields)
