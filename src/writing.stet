@@ -122,7 +122,9 @@ fn Writer.choose_case(self, variant: Variant) -> List<Text> {
     "({fields.map(field => @old_form(field, case.fixed)).join(", ")}) => {@new_form(variant, case)}"
   })
 
-  block("{variant.name}: match ({subjects.join(", ")})", arms + ["else => {@refusal()}"], ",")
+  // A lone field has a case for on and one for off, so an `else` would get a warning.
+  others: List<Text> = if fields.size == 1 { [] } else { ["else => {@refusal()}"] }
+  block("{variant.name}: match ({subjects.join(", ")})", arms + others, ",")
 }
 
 // What an old field is, given what's fixed. This and the next are patterns in one converter, and

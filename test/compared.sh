@@ -4,4 +4,4 @@
 
 generate compared > src/main.stet
 cleanly test
-grep -q ' 150 tests passed' ../report
+grep -q ' 225 tests passed' ../report

@@ -30,6 +30,7 @@ data Trial {
   name: Text,
   fields: List<Field>,
   rules: List<Text>,
+  split_on: List<Text> = [],
   off: List<Text> = [],
   value: Text = "7",
   can_compare: Bool = true,
@@ -38,7 +39,8 @@ data Trial {
   old_where: Text = "",
 }
 
-// The word is a flag and a value that's shared, fixed for all, fixed by a case, and left free.
+// The word is a flag and a value that's shared, fixed for all, fixed by a case, and left free,
+// and that has a variant to itself.
 fn named_by(word: Str, number: Int) -> List<Trial> {
   rules: List<Text> = [
     "b",
@@ -46,6 +48,7 @@ fn named_by(word: Str, number: Int) -> List<Trial> {
     "not '{word}'",
     "'{word}' exactly when b",
     "'{word}' only when b",
+    "'{word}' or not '{word}'",
   ]
   var trials = List<Trial>()
   for kind, field in [flag(word), optional(word, "Int")] {
@@ -57,6 +60,7 @@ fn named_by(word: Str, number: Int) -> List<Trial> {
         name: "N{number}_{kind}_{at}",
         fields: [field, flag("b")],
         rules: [rule],
+        split_on: if at == 5 { [word] } else { [] },
         off,
       })
     }
@@ -92,9 +96,14 @@ const value_types: [(Str, Str, Bool)] = [
 // The type is that of a field in each place where the new type can have one.
 fn holding(type_name: Str, value: Str, can_compare: Bool, number: Int) -> Trial {
   fields = [required("always", type_name), flag("f")]
-    + "free kept gone held loose".words().map(name => optional(name, type_name))
-  rules: List<Text> = ["kept and not gone", "held exactly when f", "loose only when f"]
-  Trial { name: "V{number}", fields, rules, off: ["gone"], value, can_compare }
+    + "free kept gone held loose alone".words().map(name => optional(name, type_name))
+  rules: List<Text> = [
+    "kept and not gone",
+    "held exactly when f",
+    "loose only when f",
+    "alone or always",
+  ]
+  Trial { name: "V{number}", fields, rules, split_on: ["alone"], off: ["gone"], value, can_compare }
 }
 
 fn nested(depth: Int, wrap: fn(Text, Int) -> Text) -> Text {
@@ -188,7 +197,7 @@ fn Trial.old_value(self, field: Field) -> Text {
 fn Trial.print(self) {
   old_type = @old_type else "Old{@name}"
   converter = @converter else "{@name}Converter"
-  design = Design.new(@name, @fields, @rules)
+  design = Design.new(@name, @fields, @rules, split_on: @split_on)
   values = @fields.map(field => "{field.name}: {@old_value(field)}")
   Console.print("""
     data {old_type} \{ {@fields.map(old_member).join(", ")} }{@old_where}

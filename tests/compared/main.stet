@@ -4,6 +4,7 @@ import random
 import variants { Design, Field, Record, flag, optional, required }
 
 const design_count = 150
+const split_count = 75  // These come after those, and have fields to split on.
 
 fn random_field(edit rng: random.Rng, name: Str) -> Field {
   match rng.below(9) {
@@ -29,6 +30,12 @@ fn random_rule(edit rng: random.Rng, fields: [Field], depth: Int) -> Text {
     6 | 7 => "{parts[0]} exactly when {parts[1]}"
     else => "{parts[0]} only when {parts[1]}"
   }
+}
+
+// Picks some of the fields that the rules mention. No field's name is part of another's.
+fn random_list(edit rng: random.Rng, fields: [Field], rules: [Text]) -> List<Text> {
+  names = fields.map(field => field.name)
+  names.filter(name => rules.any(rule => rule.contains(name)) and rng.below(2) == 0)
 }
 
 // A field is on if its bit is set. Each has a value of its own, so that two can't be swapped.
@@ -123,7 +130,7 @@ fn print_test(design: Design, fields: [Field]) {
 
 fn main() {
   var rng = random.new(1), count = 0
-  while count < design_count {
+  while count < design_count + split_count {
     fields = List.filled_by(1 + rng.below(6), at => random_field(edit rng, "f{at}"))
 
     // Rules about a few of the fields make several variants.
@@ -133,8 +140,16 @@ fn main() {
     }
 
     rules = groups.map(group => random_rule(edit rng, group, 1 + rng.below(3)))
-    design = Design.new("T{count}", fields, rules) catch :contradiction(_) { continue }
+    split_on = if count < design_count { [] } else { random_list(edit rng, fields, rules) }
+    design = Design.new("T{count}", fields, rules, split_on: split_on) catch :contradiction(_) {
+      continue
+    }
+
     if design.description.variants.size < count % 3 { continue }
+    if count >= design_count
+        and design.description == Design.new("T{count}", fields, rules).description {
+      continue
+    }
 
     print_old_type("OldT{count}", fields)
     Console.print(design.description.declarations())

@@ -48,10 +48,9 @@ fn main() {
   print_order()
 
   sale = [flag("gift"), flag("wrapped"), optional("card", "Text"), optional("iban", "Text")]
-  print(
-    Design.new("Sale", sale, ["exactly one of (card, iban)", "wrapped only when gift"]),
-    "OldSale",
-  )
+  sale_rules: List<Text> = ["exactly one of (card, iban)", "wrapped only when gift"]
+  print(Design.new("Sale", sale, sale_rules), "OldSale")
+  print(Design.new("SplitSale", sale, sale_rules, split_on: ["wrapped"]), "OldSale")
 
   account = [flag("active"), flag("archived"), optional("owner", "Text"), optional("fax", "Text")]
   print(

@@ -5,7 +5,7 @@ import ./legacy
 import ./types {
   Account, AccountConverter, OddConverter, OldAccount, OldOdd, OldOrder, OldPoll, OldSale, Order,
   OrderConverter, OrderIllegalRecord, ParcelConverter, PollConverter, PollIllegalRecord, Sale,
-  SaleConverter,
+  SaleConverter, SplitSale, SplitSaleConverter,
 }
 
 // The rules of README.md's Order, written again by hand.
@@ -99,6 +99,13 @@ test "a sale has a case of each variant" {
   expect SaleConverter.to_new(illegal) fails types.SaleIllegalRecord {
     broken_rules: ["exactly one of (card, iban)", "wrapped only when gift"],
   }
+}
+
+test "a sale that's split on wrapped has a case for it" {
+  before = OldSale { gift: true, wrapped: true, card: none, iban: "DE1" }
+  sale = SplitSaleConverter.to_new(before)
+  expect sale == SplitSale { gift_state: :wrapped, card_state: :iban("DE1") }
+  expect SplitSaleConverter.to_old(sale) == before
 }
 
 test "what the rules fix in every account is restored" {
