@@ -1,6 +1,6 @@
 // Laws about several calls. This file is only here for its proofs, and users can't import it.
 import ./src/converting { is_described }
-import ./variants { Design, Record, Value }
+import ./variants { Design, Field, Problem, Record, Value }
 
 // A legal record converts, and converts back unchanged. An illegal one is refused.
 pub fn round_trip(design: Design, record: Record<Text>) -> Record<Text> {
@@ -17,4 +17,17 @@ pub fn reverse_round_trip(design: Design, value: Value<Text>) -> Value<Text> {
   claim if succeeds { result == value }
 
   design.to_new(design.to_old(value))
+}
+
+// A list of fields to split on never changes what's wrong with a record, and so whether it's legal.
+pub fn problems_with_and_without(
+  fields: List<Field>,
+  rules: List<Text>,
+  split_on: List<Text>,
+  record: Record<Text>,
+) -> (List<Problem>, List<Problem>) {
+  claim if succeeds { result.0 == result.1 }
+
+  listed = Design.new("T", fields, rules, split_on: split_on)
+  (listed.problems(record), Design.new("T", fields, rules).problems(record))
 }

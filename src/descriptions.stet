@@ -2,7 +2,7 @@
 import ./layouts { Layout, is_in_a_variant }
 import ./naming
 import ./simplifying { Settings, agrees }
-import ./splitting { match_count, splits_on }
+import ./splitting { always_decide, match_count, splits_on }
 
 pub type Kind = flag | optional | required
 
@@ -51,7 +51,12 @@ pub spec fn are_well_named(cases: [Case]) -> Bool {
 spec fn describes(cases: [Case], settings: [Settings]) -> Bool {
   have_distinct_names(cases)
     and (every on: SpecSet<Text> { case_count(cases, on) == match_count(settings, on) })
-    and every name: Text { decides(cases, name) == splits_on(settings, name) }
+    and (every name: Text { decides(cases, name) == splits_on(settings, name) })
+    and every name: Text {
+      if always_decide(settings, name) {
+        every case in cases { case.fixed.has(name) }
+      }
+    }
 }
 
 pub spec fn is_decided_by_a_variant(description: Description, name: Text) -> Bool {
@@ -93,6 +98,14 @@ spec fn cases_list_what_remains(cases: [Case], kinds: Map<Text, Kind>) -> Bool {
         == if decides(cases, name) { kind_of(name, kinds, case.fixed) } else { none }
     }
   }
+}
+
+// Says that the new type has this field nowhere as a Bool or an optional.
+pub spec fn is_never_free(description: Description, name: Text) -> Bool {
+  kind_in(description.shared, name) is none | some(:required)
+    and every variant in description.variants {
+      every case in variant.cases { kind_in(case.fields, name) is none | some(:required) }
+    }
 }
 
 // Says that each list has some of the old fields, once each, and with the types that they had.

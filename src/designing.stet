@@ -1,13 +1,13 @@
 // A Design, and all the calls that users make on one.
 import ./converting { InvalidValue, Value, is_described, is_unambiguous, stands_for, suits }
 import ./descriptions {
-  Case, Description, Field, Kind, case_count, decides, have_kinds, have_no_repeats, keeps_types,
-  lists_what_remains,
+  Case, Description, Field, Kind, case_count, decides, have_kinds, have_no_repeats, is_never_free,
+  keeps_types, lists_what_remains,
 }
 import ./layouts
 import ./naming
 import ./records { Problem, Record, field_problems, is_well_formed, listed }
-import ./rules as ruling { allow_a_record, has_required, is_legal, is_mentioned, obeys }
+import ./rules as ruling { allow_a_record, has_required, is_legal, is_mentioned, is_named, obeys }
 import ./simplifying { agrees }
 import ./splitting
 import ./writing
@@ -59,7 +59,7 @@ pub type Design {
   // A field that no rule mentions never causes a split.
   claim every variant in @description.variants {
     every name: Text {
-      if decides(variant.cases, name) { is_mentioned(@rules, name) }
+      if decides(variant.cases, name) { is_mentioned(@rules, name) or is_named(@rules, name) }
     }
   }
   claim is_unambiguous(@description) and suits(@description, @kinds)
@@ -113,8 +113,15 @@ pub fn Design.new(
   // A field that no rule mentions is shared by all the cases, just as it was declared.
   claim if succeeds {
     every field in fields {
-      is_mentioned(result.rules, field.name) or result.description.shared.has(field)
+      is_mentioned(result.rules, field.name)
+        or (split_on.has(field.name) and is_named(result.rules, field.name))
+        or result.description.shared.has(field)
     }
+  }
+
+  // A listed field is never a Bool or an optional.
+  claim if succeeds {
+    every each in split_on { is_never_free(result.description, each) }
   }
 
   // The shared fields, and each case's, are listed once each, with the types that they were given.
@@ -137,7 +144,15 @@ pub fn Design.new(
           and (if fails :contradiction(texts) {
             ruling.conflict(parsed, kinds) is some(named) and texts == named.map(rule => rule.text)
           })
-          and if succeeds { identical(result.rules, parsed) }
+          and (fails :unknown_split(_) | :unmentioned_split(_))
+            == (allow_a_record(parsed, kinds) and not can_follow(split_on, kinds, parsed))
+          and (if fails :unknown_split(each) { split_on.has(each) and not kinds.has(each) })
+          and (if fails :unmentioned_split(each) {
+            split_on.has(each) and kinds.has(each) and not can_follow([each], kinds, parsed)
+          })
+          and if succeeds {
+            identical(result.rules, parsed) and identical(result.kinds, kinds)
+          }
       }
   }
 
@@ -186,6 +201,13 @@ fn kinds_of(fields: [Field]) -> Map<Text, Kind> fails DesignError {
   kinds
 }
 
+// Says that each name is that of a field that's required, or that a rule mentions.
+spec fn can_follow(split_on: [Text], kinds: Map<Text, Kind>, rules: [ruling.Rule]) -> Bool {
+  every name in split_on {
+    kinds.has(name) and (kinds.get(name) is some(:required) or is_named(rules, name))
+  }
+}
+
 // Returns the listed fields that aren't required, once each, and in the order of `all_names`.
 fn fields_to_split(
   split_on: [Text],
@@ -193,6 +215,20 @@ fn fields_to_split(
   kinds: Map<Text, Kind>,
   rules: [ruling.Rule],
 ) -> List<Text> fails DesignError {
+  claim succeeds == can_follow(split_on, kinds, rules)
+  claim if fails { fails :unknown_split(_) | :unmentioned_split(_) }
+  claim if fails :unknown_split(name) { split_on.has(name) and not kinds.has(name) }
+  claim if fails :unmentioned_split(name) {
+    split_on.has(name) and kinds.has(name) and not can_follow([name], kinds, rules)
+  }
+
+  claim if succeeds {
+    every name: Text {
+      result.has(name)
+        == (all_names.has(name) and split_on.has(name) and kinds.get(name) is not some(:required))
+    }
+  }
+
   // The names are sorted so that the list's order can't change which one is refused.
   for name in split_on.sorted() {
     kind = kinds.get(name) else fail :unknown_split(name)

@@ -3,7 +3,8 @@ import ./conditions { Condition, is_true, mentions }
 import ./simplifying { Settings, agrees, given }
 import ./solving { constant_fields, independent_groups, untied }
 import ./splitting {
-  SplitOptions, TooManyCases, match_count, split, split_on_field, splits_on, would_exceed,
+  SplitOptions, TooManyCases, always_decide, match_count, split, split_on_field, splits_on,
+  would_exceed,
 }
 
 pub data Layout { fixed: Settings, variants: List<List<Settings>> }
@@ -81,39 +82,107 @@ pub fn lay_out(condition: Condition, options: SplitOptions) -> Layout fails TooM
   Layout { fixed, variants }
 }
 
-// Splits a layout's cases until none of them leaves one of these fields free.
-pub fn split_further(take layout: Layout, names: [Text], options: SplitOptions) -> Layout
-    fails TooManyCases {
-  if names.is_empty() { return layout }
+// Says that no record has two cases of a variant, and that a field is decided in at most one place.
+spec fn is_tidy(layout: Layout) -> Bool {
+  (every cases in layout.variants { never_overlap(cases) })
+    and share_no_field(layout.variants)
+    and every name, _ in layout.fixed { not is_in_a_variant(layout, name) }
+}
 
-  // A field that's free in every record depends on no other, so it gets a variant of its own.
-  var variants = take layout.variants
-  for name in names {
-    if not layout.fixed.has(name) and not variants.any(cases => is_split(cases, name)) {
-      variants.push(split_on_field([Settings()], name))
+// Says that two layouts hold the same records and fix the same fields.
+spec fn hold_the_same(first: Layout, second: Layout) -> Bool {
+  identical(first.fixed, second.fixed)
+    and every on: SpecSet<Text> { fits(first, on) == fits(second, on) }
+}
+
+// Splits a layout's cases until none of them leaves one of these fields free.
+pub fn split_further(layout: Layout, names: [Text], options: SplitOptions) -> Layout
+    fails TooManyCases {
+  claim if fails error { options.max_cases == error.max_cases }
+  claim if succeeds { hold_the_same(result, layout) }
+  claim if succeeds and is_tidy(layout) { is_tidy(result) }
+  claim if succeeds {
+    every name: Text {
+      is_in_a_variant(result, name)
+        == (is_in_a_variant(layout, name) or (names.has(name) and not layout.fixed.has(name)))
     }
   }
 
+  claim if succeeds {
+    every cases in result.variants {
+      every name in names {
+        if splits_on(cases, name) { always_decide(cases, name) }
+      }
+    }
+  }
+
+  if names.is_empty() { return layout }
+
+  wider = with_variants_for(layout, names)
   if options.max_cases is some(max_cases)
-      and variants.any(cases => would_exceed(cases, own_names(cases, names), max_cases)) {
+      and wider.variants.any(cases => would_exceed(cases, own_names(cases, names), max_cases)) {
     fail TooManyCases { max_cases }
   }
 
-  variants = variants.map(cases => split_on_own(cases, names))
+  var variants = wider.variants.map(cases => split_on_own(cases, names))
   variants.sort_by(cases => first_position(cases, options.preferred))
-  Layout { fixed: layout.fixed, variants }
+  Layout { fixed: wider.fixed, variants }
+}
+
+// A field that's free in every record depends on no other, so it gets a variant of its own.
+fn with_variants_for(layout: Layout, names: [Text]) -> Layout {
+  claim hold_the_same(result, layout)
+  claim if is_tidy(layout) { is_tidy(result) }
+  claim every name: Text {
+    is_in_a_variant(result, name)
+      == (is_in_a_variant(layout, name) or (names.has(name) and not layout.fixed.has(name)))
+  }
+
+  var wider = layout
+  for at, name in names {
+    invariant hold_the_same(wider, layout)
+    invariant if is_tidy(layout) { is_tidy(wider) }
+    invariant every each: Text {
+      is_in_a_variant(wider, each)
+        == (is_in_a_variant(layout, each) or (names[..at].has(each) and not layout.fixed.has(each)))
+    }
+
+    if not wider.fixed.has(name) and not wider.variants.any(cases => is_split(cases, name)) {
+      wider.variants.push(split_on_field([Settings()], name))
+    }
+  }
+
+  wider
 }
 
 fn is_split(cases: [Settings], name: Str) -> Bool { cases.any(case => case.has(name)) }
 
 fn own_names(cases: [Settings], names: [Text]) -> List<Text> {
+  claim every name: Text {
+    result.has(name) == (names.has(name) and splits_on(cases, name))
+  }
+
   names.filter(name => is_split(cases, name))
 }
 
 // Splits a variant on each of these fields that belongs to it.
 fn split_on_own(cases: [Settings], names: [Text]) -> List<Settings> {
+  claim every on: SpecSet<Text> { match_count(result, on) == match_count(cases, on) }
+  claim every name: Text { splits_on(result, name) == splits_on(cases, name) }
+  claim every name in names {
+    if splits_on(cases, name) { always_decide(result, name) }
+  }
+
+  own = own_names(cases, names)
   var finer = copy cases
-  for name in own_names(cases, names) { finer = split_on_field(finer, name) }
+  for at, name in own {
+    invariant every on: SpecSet<Text> { match_count(finer, on) == match_count(cases, on) }
+    invariant every each: Text { splits_on(finer, each) == splits_on(cases, each) }
+    invariant every done in own[..at] { always_decide(finer, done) }
+
+    finer = split_on_field(finer, name)
+  }
+
   simplest_first(finer)
 }
 
@@ -143,6 +212,9 @@ fn first_position(cases: [Settings], preferred: [Text]) -> Int {
 fn simplest_first(take cases: List<Settings>) -> List<Settings> {
   claim every on: SpecSet<Text> { match_count(result, on) == match_count(old cases, on) }
   claim every name: Text { splits_on(result, name) == splits_on(old cases, name) }
+  claim every name: Text {
+    always_decide(result, name) == always_decide(old cases, name)
+  }
 
   cases.sort_by(case => case.count((_, is_on) => is_on))
   cases

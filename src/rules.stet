@@ -20,6 +20,11 @@ pub spec fn is_mentioned(rules: [Rule], name: Text) -> Bool {
   any rule in rules { mentions(rule.condition, name) }
 }
 
+// Says that a rule's text has this name, even if reading it left the field out of its condition.
+pub spec fn is_named(rules: [Rule], name: Text) -> Bool {
+  any rule in rules { rule.names.has(name) }
+}
+
 pub spec fn has_required(kinds: Map<Text, Kind>, on: SpecSet<Text>) -> Bool {
   every name, kind in kinds {
     if kind is :required { on.has(name) }

@@ -18,6 +18,10 @@ pub spec fn splits_on(cases: [Settings], name: Text) -> Bool {
   any case in cases { case.has(name) }
 }
 
+pub spec fn always_decide(cases: [Settings], name: Text) -> Bool {
+  every case in cases { case.has(name) }
+}
+
 // A record matches one case if it satisfies the condition, and none otherwise. The cases only fix
 // fields that the condition mentions.
 pub spec fn is_split_of(cases: [Settings], condition: Condition) -> Bool {
@@ -110,8 +114,27 @@ fn combine(
 
 // Replaces each case that leaves this field free by one with it on, and one with it off.
 pub fn split_on_field(cases: [Settings], name: Str) -> List<Settings> {
+  claim every on: SpecSet<Text> { match_count(result, on) == match_count(cases, on) }
+  claim always_decide(result, name)
+  claim every other: Text {
+    splits_on(result, other) == (splits_on(cases, other) or (other == name and cases.size > 0))
+  }
+
+  claim every other: Text {
+    if always_decide(cases, other) { always_decide(result, other) }
+  }
+
   var finer = List<Settings>()
-  for case in cases {
+  for at, case in cases {
+    invariant every on: SpecSet<Text> { match_count(finer, on) == match_count(cases[..at], on) }
+    invariant every other: Text {
+      splits_on(finer, other) == (splits_on(cases[..at], other) or (other == name and at > 0))
+    }
+
+    invariant every other: Text {
+      if other == name or always_decide(cases, other) { always_decide(finer, other) }
+    }
+
     if case.has(name) {
       finer.push(case)
     } else {
@@ -142,7 +165,9 @@ fn with_setting(take case: Settings, name: Str, is_on: Bool) -> Settings {
     }
   }
 
-  claim every other, _ in result { other == name or (old case).has(other) }
+  claim every other: Text {
+    result.has(other) == (other == name or (old case).has(other))
+  }
 
   case[name] = is_on
   case
