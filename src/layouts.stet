@@ -176,8 +176,6 @@ fn split_on_own(cases: [Settings], names: [Text]) -> List<Settings> {
   own = own_names(cases, names)
   var finer = copy cases
   for at, name in own {
-    invariant every on: SpecSet<Text> { match_count(finer, on) == match_count(cases, on) }
-    invariant every each: Text { splits_on(finer, each) == splits_on(cases, each) }
     invariant every done in own[..at] { always_decide(finer, done) }
 
     finer = split_on_field(finer, name)

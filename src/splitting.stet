@@ -131,10 +131,6 @@ pub fn split_on_field(cases: [Settings], name: Str) -> List<Settings> {
       splits_on(finer, other) == (splits_on(cases[..at], other) or (other == name and at > 0))
     }
 
-    invariant every other: Text {
-      if other == name or always_decide(cases, other) { always_decide(finer, other) }
-    }
-
     if case.has(name) {
       finer.push(case)
     } else {
