@@ -41,8 +41,8 @@
   that was declared first.
 - A variant's cases are in order of how many fields they turn on. The variants are in the order of
   their first flags, and those with no flag come last.
-- Where `split_on` turns a case into several with equally many fields on, the earlier field's comes
-  first. Flags are earlier than optional fields, and otherwise it goes by how they were declared.
+- Of two cases that `split_on` makes from one, and that turn on equally many fields, the one with the
+  earlier field on comes first. Flags are earlier than optional fields, and then it goes by declaration.
 - A rule mentions a field if its text has the name, even where that makes no difference, as in
   `at most 2 of (a, b)`. A listed field that would be shared as a Bool or an optional gets a variant of
   its own, so a lone variant beside it is no longer named `state`.

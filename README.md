@@ -185,7 +185,7 @@ inside another needs parentheses. Nesting is limited to 500 levels.
 
 | Call | What it does |
 |-|-|
-| `Design.new(name, fields, rules)` | Works out the variants. It fails for a repeated field, a rule that it can't read, or rules that no record satisfies, and then names those that conflict. |
+| `Design.new(name, fields, rules)` | Works out the variants. It fails for a repeated field, a rule that it can't read, or rules that no record satisfies, and then names those that conflict. It can also take `max_cases` and `split_on`, which are below. |
 | `design.description` | The `shared` fields and the `variants`, as data. Each case has its `name`, the `fields` that it holds, and the old fields that it has `fixed` as on or off. |
 | `design.description.declarations()` | The same, as Stet's type declarations. Names are printed as given, so they compile if yours are valid there, as `Paid` and `u8` aren't. |
 | `design.converters(old_type)` | Writes converters and a report for your own record type, to put beside the declarations. It fails if that name is empty, or is the new type's or a variant's type's. |
@@ -201,12 +201,13 @@ problem, and is never dropped.
 
 ## How it splits
 
-- A field that no rule restricts, or that's the same in every legal record, is factored out.
+- A field that's the same in every legal record is factored out. So is one that no rule restricts,
+  unless you list it in `split_on`.
 - Groups of rules that share no other field get a variant each, so their cases don't multiply. That goes
   by what the rules mention, so a needless rule may join two variants, as "if shipped and wrapped then
   paid" does beside "if shipped then paid" and "if wrapped then gift".
 - A group is split on the field whose answer leaves the least open, and so on down. A field that's
-  still free in a case stays a Bool or an optional there.
+  still free in a case stays a Bool or an optional there, unless you list it in `split_on`.
 
 Designing takes milliseconds for dozens of fields. If 200 all depend on each other, it takes a second
 or two with a rule for each field, and a minute with a rule for each pair. A million small records
@@ -217,6 +218,36 @@ Pass `max_cases: 100` to `Design.new` to have it fail when a variant needs more.
 work, so that doesn't bound time or memory for rules that are made to be hard. Each `exactly` that's
 nested in another doubles a rule's size, so 22 levels take gigabytes. Run a stranger's rules under
 limits of your own.
+
+## Picking fields to split on
+
+If your program turns on a field, list it in `split_on`, so that the compiler makes you handle it.
+
+```stet
+fields = [flag("paid"), flag("shipped"), flag("refunded")]
+rules: List<Text> = ["shipped only when paid", "refunded only when paid"]
+design = Design.new("Order", fields, rules, split_on: ["shipped"])
+```
+
+With no list, the cases are `plain` and `paid(shipped: Bool, refunded: Bool)`. Now they are:
+
+```text
+pub type OrderState =
+  | plain
+  | paid(refunded: Bool)
+  | shipped(refunded: Bool)
+```
+
+- Each case that would leave a listed field free becomes two, with it off and with it on. The second
+  holds an optional field's value, as a required one. Other fields stay as they are.
+- The list's order doesn't matter, nor does a repeat, or a field that's required or already decided.
+  It never changes which records are legal, or what a report says.
+- The call fails with `unknown_split` for a name that's no field's. It fails with `unmentioned_split`
+  for a flag or an optional field that no rule mentions, since such a field never causes a split. If
+  you `match` on a `DesignError`, give it arms for those two, or an `else`.
+- A field that the rules mention but don't restrict, as in `gift or not gift`, gets a variant of its own.
+- Each listed field can double a variant's cases. They count toward `max_cases`, and a list that goes
+  over it is refused before any of them is made. With no limit, a long list can use up your memory.
 
 ## How a case gets its name
 
@@ -235,7 +266,7 @@ shipped brings the other three. Only tracking brings shipped, and that comes lat
 
 ## What's proved
 
-For any fields and any rules, once the rules have been read from their text:
+For any fields, any rules and any `split_on`, once the rules have been read from their text:
 
 - Every legal record belongs to exactly one case of each variant.
 - `to_new` accepts exactly the legal records, and `to_old` gives each of them back unchanged.
@@ -244,30 +275,38 @@ For any fields and any rules, once the rules have been read from their text:
   rules, though it never looks at them, and `to_new` turns that into the same value again.
 - None of those lists has a field twice, or changes its `type_name`.
 - A field that no rule mentions never causes a split, and is shared just as it was declared.
-- The report lists each illegal record once, and no other.
+- A field in `split_on` is never a Bool or an optional, in `shared` or in any case.
+- The report lists each illegal record once, and no other. A record has the same problems with a
+  `split_on` as without one.
 - `Design.new` reports a contradiction exactly when no record is legal. The rules that it names
   conflict by themselves, and wouldn't if any one were left out. Its only other refusals are for a
-  repeated field, for a rule that it can't read, and for too many cases if you gave `max_cases`.
+  repeated field, for a rule that it can't read, for too many cases if you gave `max_cases`, and for a
+  listed name that's no field's, or is a flag or an optional field that no rule mentions. It never
+  accepts such a name, and the one that it refuses is such a name.
 - A case's name is some of the fields that it turns on, joined with `_`, or `plain` for none, and may
   have a number after it. Those fields bring all the others that it turns on, and none that it turns
   off, and none of them brings another. No two cases of a variant have the same name.
 
 The package's own converters are generic, and their proofs are checked for values of Text and of the demo's type.
-The round trips are in proved.stet, and are checked for Text. The proofs cover calls that return, and
-it isn't proved that `Design.new` does. Nothing above relies on a check of the answer at run time.
+The round trips and the comparison of problems are in proved.stet, and are checked for Text. The proofs
+cover calls that return, and it isn't proved that `Design.new` does. Nothing above relies on a check
+of the answer at run time.
 
 To rely on a claim for a type of your own, state it on a function of yours, as
 tests/relying/main.stet does. Your first release then takes about half a minute to prove it.
 
 These are only tested, most by trying every record and value of random designs against a plain model:
 
-- Reading a rule's text. Random rules use all the wordings, with and without quotes and parentheses.
-  Rules with a slip in them are compared with a second reader.
+- Reading a rule's text, and finding which fields it mentions. Random rules use all the wordings, with
+  and without quotes and parentheses. Rules with a slip in them are compared with a second reader.
 - The printed declarations. test/declarations.sh compiles those of over 200 designs, which have
   several variants, keywords for names, or names that clash with each other or with a field's type.
 - The choice of splits, that none is on a field that makes no difference, which of the mentioned
   fields are factored out, and that unrelated rules get a variant each.
-- That `max_cases` refuses just the designs that are over it, and does so promptly for a large count.
+- That `split_on` leaves the other fields as they'd be with no list, and that its order and repeats
+  make no difference.
+- That `max_cases` refuses just the designs that are over it, and does so promptly for a large count
+  or a long `split_on`.
 - The rest of naming: which of the fields that bring each other stays, the order of a name's fields,
   and when a name gets a number and which. So are the variants' names, and the order of variants and
   of cases.
@@ -287,7 +326,8 @@ but **it isn't proved for every design that the text does the same.** Two things
 The rest is only tested, by scripts in test/ that compile the text in a project without the package:
 
 - That it accepts and refuses the same records as the package, with the same cases, values, broken
-  rules and report, and converts every value back. compared.sh tries every record of 150 random designs.
+  rules and report, and converts every value back. compared.sh tries every record of 225 random designs,
+  75 of which have fields to split on.
 - That it compiles without warnings and can be released. awkward.sh tries keywords for names, clashing
   names, 20 types of value, and very deep and long rules. large.sh tries 40 variants, and 256 cases.
 - That it doesn't compile with a field too many or too few, and can be released under

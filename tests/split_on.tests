@@ -139,3 +139,13 @@ test "a list that goes far over the limit is refused before any case is made" {
   (count, limit) = each((40, 100), (40, 1 << 40), (63, Int.max_value()), (70, Int.max_value()))
   expect options_split_on(count, count, limit) fails :too_many_cases(_)
 }
+
+test "README.md's example has the cases that it shows" {
+  fields = [flag("paid"), flag("shipped"), flag("refunded")]
+  rules: List<Text> = ["shipped only when paid", "refunded only when paid"]
+  design = Design.new("Order", fields, rules, split_on: ["shipped"])
+  expect design.description.declarations()
+    .ends_with("=\n  | plain\n  | paid(refunded: Bool)\n  | shipped(refunded: Bool)\n")
+  expect cases_of(Design.new("Order", fields, rules))
+    == [("plain", []), ("paid", [flag("shipped"), flag("refunded")])]
+}
