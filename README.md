@@ -261,36 +261,44 @@ One field *brings* another if every legal record that has the first on has the s
 - A name that would clash with an earlier case's gets `_2`, `_3` and so on. So do `none` and `some`,
   which Stet doesn't allow for a case.
 
-The example's last case turns on paid, shipped, receipt and tracking. It's called `shipped`, since
-shipped brings the other three. Only tracking brings shipped, and that comes later.
+The first example's last case turns on paid, shipped, receipt and tracking. It's called `shipped`,
+since shipped brings the other three. Only tracking brings shipped, and that comes later.
 
 ## What's proved
 
-For any fields, any rules and any `split_on`, once the rules have been read from their text:
+A record is *legal* if it satisfies the rules, has every required field, and has only fields that you
+declared, each as its own kind. These hold for any fields, any rules and any `split_on`:
 
 - Every legal record belongs to exactly one case of each variant.
 - `to_new` accepts exactly the legal records, and `to_old` gives each of them back unchanged.
-- `to_old` accepts exactly the values that the description lists: those that name a case of each
-  variant, and have the `shared` fields and those cases' `fields`. What it returns satisfies the
-  rules, though it never looks at them, and `to_new` turns that into the same value again.
-- None of those lists has a field twice, or changes its `type_name`.
+- `to_old` accepts exactly the values that name a case of each variant, and have the `shared` fields
+  and those cases' `fields`. It returns a legal record, which `to_new` turns into the same value again.
+- Neither `shared` nor a case has a field twice, and each field keeps its `type_name`.
 - A field that no rule mentions never causes a split, and is shared just as it was declared.
 - A field in `split_on` is never a Bool or an optional, in `shared` or in any case.
 - The report lists each illegal record once, and no other. A record has the same problems with a
   `split_on` as without one.
 - `Design.new` reports a contradiction exactly when no record is legal. The rules that it names
-  conflict by themselves, and wouldn't if any one were left out. Its only other refusals are for a
-  repeated field, for a rule that it can't read, for too many cases if you gave `max_cases`, and for a
-  listed name that's no field's, or is a flag or an optional field that no rule mentions. It never
-  accepts such a name, and the one that it refuses is such a name.
+  conflict by themselves, and wouldn't if any one were left out.
+- It refuses `split_on` exactly when a name there is no field's, or is a flag or an optional field that
+  no rule mentions. The failure has such a name.
+- Its only other refusals are for a repeated field, for a rule that it can't read, and for too many
+  cases if you gave `max_cases`.
 - A case's name is some of the fields that it turns on, joined with `_`, or `plain` for none, and may
   have a number after it. Those fields bring all the others that it turns on, and none that it turns
   off, and none of them brings another. No two cases of a variant have the same name.
 
-The package's own converters are generic, and their proofs are checked for values of Text and of the demo's type.
-The round trips and the comparison of problems are in proved.stet, and are checked for Text. The proofs
-cover calls that return, and it isn't proved that `Design.new` does. Nothing above relies on a check
-of the answer at run time.
+The proofs have these limits:
+
+- They start from the rules as they were read. Reading a rule's text is only tested.
+- They don't say that the cases are few, or that an independent option stays an option. One kind of
+  record can be split on a field that only matters to other kinds.
+- They don't say that `Design.new` finishes, or how soon. It can take minutes for a few dozen cases.
+  REVIEWS.md has an example of this, and of the needless split.
+- They're checked for records whose values are Text. The claims about a single call are checked for the
+  demo's type too. Those about two calls, such as a round trip, are in proved.stet.
+
+Nothing above relies on a check of the answer at run time.
 
 To rely on a claim for a type of your own, state it on a function of yours, as
 tests/relying/main.stet does. Your first release then takes about half a minute to prove it.
@@ -301,8 +309,8 @@ These are only tested, most by trying every record and value of random designs a
   and without quotes and parentheses. Rules with a slip in them are compared with a second reader.
 - The printed declarations. test/declarations.sh compiles those of over 200 designs, which have
   several variants, keywords for names, or names that clash with each other or with a field's type.
-- The choice of splits, that none is on a field that makes no difference, which of the mentioned
-  fields are factored out, and that unrelated rules get a variant each.
+- The choice of splits, which of the mentioned fields are factored out, and that unrelated rules get a
+  variant each. A field that makes no difference to any record isn't split on, unless it's listed.
 - That `split_on` leaves the other fields as they'd be with no list, and that its order and repeats
   make no difference.
 - That `max_cases` refuses just the designs that are over it, and does so promptly for a large count
@@ -319,9 +327,10 @@ The claims above are about the package's own calls. The text is written from the
 but **it isn't proved for every design that the text does the same.** Two things are proved:
 
 - `design.converters` fails exactly when the name is empty, or is the new type's or a variant's type's.
-- In the text for the Order above, `to_new` accepts exactly the legal records, and `to_old` gives each
-  back unchanged. Every Order converts to a legal record, and from that to the same Order. Those claims
-  are in tests/examples/program.stet.in, and you can state the same of your own text.
+- In the text for the Order of "A whole migration", which has no `split_on`, `to_new` accepts exactly
+  the legal records, and `to_old` gives each back unchanged. Every Order converts to a legal record,
+  and from that to the same Order. Those claims are in tests/examples/program.stet.in, and you can state
+  the same of your own text.
 
 The rest is only tested, by scripts in test/ that compile the text in a project without the package:
 
