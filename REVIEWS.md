@@ -83,3 +83,84 @@ owner may accept this one, but the spec's sentence doesn't hold for it.
 
 One small thing, which harms nobody: NOTES.md says that a required field is always on, but a record
 that lacks the required `id` is reported both for that and for breaking `a only when id`.
+
+## 2027-01-09, second review, at f41dd8f
+
+Three more bugs, numbered on from those above: a panic in the written `to_old`, a slow contradiction,
+and a clash of type names. No record was lost, changed or wrongly reported.
+
+### What was tried
+
+From separate programs, and mostly where the first review didn't look:
+
+- 10,000 random designs of 8 to 12 fields, with and without `split_on`. The printed type had as many
+  values as there are legal records, shared just the fields that make no difference, and was refused
+  at one under its largest variant's count of cases. With no list, the text was the same as before
+  the ticket, at cc7ed5e.
+- The written converters of 401 of those, run on every record against a model written in Python.
+- About 3,000 words as a field's or a design's name. Only reserved and built-in names didn't compile.
+- The written text in a package that another program adds, for up to 200 fields in a variant, and
+  for old types with a `where`, an alias, or private, `readonly`, `secret` or self-referring fields.
+  README.md's migration, run twice over.
+- The time taken by about 50 shapes of rules, such as stages, trees, votes and counts that overlap. A
+  million records, malformed values for `to_old`, and rules at the limit on nesting.
+
+### Bug 3: the written `to_old` panics if the old type has a `where` on its values
+
+- **Input:** this old type, in legacy.stet:
+
+  ```stet
+  pub data Booking { start: Int, end: Int, paid: Bool, receipt: Text? } where start <= end
+  ```
+
+  The design Booking has those four fields, and the rule `receipt exactly when paid`. With the text
+  of `design.converters("legacy.Booking")`, convert a booking from 1 to 2, set the new value's `start`
+  to 5, and give it to `BookingConverter.to_old`.
+- **Right answer:** no panic, or a warning beforehand. README.md says of `to_old` that "it can't
+  fail", and NOTES.md's rule 12 says that every value of the printed type converts. Neither puts a
+  `where` among the limits on the old type, and tests/awkward has an old type with one.
+- **What it did:** the printed Booking has no `where`, so it takes the edit. `stet release` passes,
+  with one guard. The program then stops with `Where at src/orders.stet:74 (not a valid Booking)`,
+  and exit code 101.
+
+Not every wrong field type is a compile error either, though those in the first review were. If the
+old field is a `Qty`, which is `Int where 1 <= it <= 9`, and the design says `Int`, then `to_old`
+panics on 0. If it's an `Int` and the design says `Size`, then `report` finds nothing wrong with a
+record that has -1, and `to_new` panics on it.
+
+### Bug 4: a count that's one too high takes two minutes to be called a contradiction
+
+Each of 24 members votes yes or no, or hasn't voted, and the rule asks for 25 votes by mistake.
+
+- **Input:** the flags `yes0` to `yes23` and `no0` to `no23`, and `max_cases: 100`. The rules are
+  `not (yes0 and no0)` and so on for each member, and `at least 25 of (yes0, …, yes23, no0, …, no23)`.
+- **Right answer:** the contradiction, within seconds. Such a slip is what that failure is for, and
+  README.md says that designing takes milliseconds for dozens of fields. With `at least 24`, the
+  answer, too many cases, takes 0.1 s. Unlike bug 1, this design has no cases to pick, so try both
+  after a fix for either.
+- **What it did:** reported the contradiction after 125 s. With 16, 20 and 22 members, and a count one
+  higher than that, it took 0.5 s, 8 s and 23 s.
+
+### Bug 5: the designs Order and OrderRefund can't share a module
+
+- **Input:** Order has the flags `gift`, `wrapped` and `refund`, the optional field `reason`, and the
+  rules `wrapped only when gift` and `reason exactly when refund`. OrderRefund has the flag `approved`,
+  the optional field `payout`, and the rule `payout exactly when approved`. Put the declarations and
+  converters of both in one module.
+- **Right answer:** it compiles. README.md says that "several designs' texts can share a module", and
+  only warns about the names of the converters' three types, which don't clash here.
+- **What it did:** both declare `OrderRefundState`, so `stet check` fails with `duplicate-name`. The
+  harm is small, since the compiler catches it and a module for each design avoids it.
+
+### Known gaps, for the owner to decide
+
+- **A needless rule multiplies unrelated variants,** as README.md warns. Twelve rules from
+  `x0 exactly when f0` to `x11 exactly when f11` give twelve variants of 2 cases. Add
+  `if x0 or … or x11 then f0 or … or f11`, which follows from them, and there's one variant of 4,096
+  cases. Nothing says which rule did it.
+- **The ticket's new failures break an old caller.** A `match` with an arm for each of `DesignError`'s
+  four earlier cases compiled at cc7ed5e, and now fails with `match-gap`. README.md says to add arms,
+  but the ticket says that calls written today work unedited.
+- **A `secret` field needs the text in the old type's own module.** README.md allows any type that can
+  be copied. But with its layout, where the old type is in legacy.stet, a field of type
+  `secret List<u8>?` fails with `secret-flow`, even in a `pub data`.
