@@ -1,0 +1,67 @@
+#!/bin/sh
+# A migration is refused at release if a written converter could stop, and is otherwise released.
+. test/standalone.inc
+
+(cd "$package" && stet build tests/booking/main.stet --dev -o "$scratch/writer")
+
+# Writes the old type, with these fields beside paid, and this condition.
+old_booking() {
+  cat > src/legacy.stet <<END
+pub type Qty = Int where 1 <= it <= 9
+pub data Booking { paid: Bool = false, $1 } ${2-}
+
+// This can overflow, which is no reason to refuse the converters.
+pub fn nights(start: Int, end: Int) -> Int { end - start }
+END
+}
+
+design() {
+  ../writer "$@" > src/bookings.stet
+}
+
+# Writes a program that converts an old booking, runs a statement, and converts it back.
+program() {
+  cat > src/main.stet <<END
+import ./bookings { BookingConverter }
+import ./legacy
+
+fn main() {
+  ${2:+var }booking = BookingConverter.to_new(legacy.Booking { $1 })
+  ${2-}
+  Console.print("{BookingConverter.to_old(booking)}")
+}
+END
+}
+
+expect_refused() {
+  if stet release > ../report 2>&1; then echo "it's released with:"; cat src/legacy.stet; exit 1; fi
+  grep -q "a panic at .*BookingConverter\.$1" ../report || { cat ../report; exit 1; }
+}
+
+expect_printed() {
+  cleanly release
+  out/main > ../printed
+  grep -q "$1" ../printed || { cat ../printed; exit 1; }
+}
+
+dates='start: Int, end: Int, receipt: Text? = none'
+design Text start Int end Int
+program 'start: 1, end: 2' 'booking.start = 5'
+old_booking "$dates" 'where start <= end'
+expect_refused to_old
+old_booking "$dates" 'where paid == (receipt is not none)'
+expect_printed 'start: 5, end: 2'
+
+old_booking 'seats: Qty, receipt: Text? = none'
+design Text seats Int
+program 'seats: 2' 'booking.seats = 0'
+expect_refused to_old
+
+design Text seats legacy.Qty
+program 'seats: 2'
+expect_printed 'seats: 2'
+
+old_booking 'seats: Int, receipt: Text? = none'
+design Text seats Size
+program 'seats: -1'
+expect_refused to_new
