@@ -65,3 +65,39 @@ old_booking 'seats: Int, receipt: Text? = none'
 design Text seats Size
 program 'seats: -1'
 expect_refused to_new
+
+# Whatever the types, and wherever the field is held, they have to be the same on both sides.
+echo 'import ./bookings
+fn main() { Console.print("{bookings.BookingConverter.report([]).size}") }' > src/main.stet
+
+expect_verdict() {
+  case $1/${2#legacy.} in
+    Int/Int | Size/Size | Qty/Qty) expect_printed 0 ;;
+    Int/* | Size/Qty) expect_refused to_new ;;
+    *) expect_refused to_old ;;
+  esac
+}
+
+for real in Int Size Qty; do
+  for declared in Int Size legacy.Qty; do
+    old_booking "seats: $real, receipt: Text?"
+    design Text seats $declared
+    expect_verdict $real $declared
+
+    old_booking "receipt: $real?"
+    design $declared
+    expect_verdict $real $declared
+  done
+done
+
+# The old type's own condition has to follow from the rules, whichever fields it's about.
+design Int seats Int
+for condition in 'paid or receipt is none' 'not paid or receipt is some(_)'; do
+  old_booking 'seats: Int, receipt: Int?' "where $condition"
+  expect_printed 0
+done
+
+for condition in 'paid' 'receipt is none' 'receipt != 0' 'seats > 0' 'paid or seats == 0'; do
+  old_booking 'seats: Int, receipt: Int?' "where $condition"
+  expect_refused to_old
+done
