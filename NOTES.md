@@ -30,7 +30,9 @@
 11. Through the written converters, a legal record comes back unchanged. No field is ever dropped
     silently, so the text doesn't compile for an old type with a field too many or too few.
 12. Every value of the printed type converts to a record that satisfies the rules, and from that to
-    the same value again.
+    the same value again. The printed type doesn't have the old type's `where`, or any range that the
+    design left out, so this only holds of a released program: a release is refused if either written
+    converter could stop. A `where` that follows from the rules is no reason to refuse it.
 13. A field in `split_on` is never a Bool or an optional in the new type. Other fields stay as they
     would be with no list.
 14. `split_on` never changes which records are legal, or what a report says. An empty list changes

@@ -151,7 +151,7 @@ A-2 stays behind, since it breaks 2 rules
 | The text has | What it does |
 |-|-|
 | `OrderConverter.to_new(record)` | Converts an old record, or fails with an `OrderIllegalRecord`. That has the `broken_rules`, in order, and just as you wrote them. |
-| `OrderConverter.to_old(order)` | Converts back, and restores the fields that the new type doesn't store. It can't fail. |
+| `OrderConverter.to_old(order)` | Converts back, and restores the fields that the new type doesn't store. It can't fail in a released program, but an old type with a condition or a range that the design lacks is refused at release (see below). |
 | `OrderConverter.report(records)` | Lists an `OrderMisfit` for each illegal record, with its `index`, from 0, and its `broken_rules`. |
 
 - The text doesn't compile if the old type has a field that you didn't declare, even one with a
@@ -165,6 +165,23 @@ A-2 stays behind, since it breaks 2 rules
   there be named like the text's locals, such as `oldOrder`.
 - Each variant adds to the text's size. Stet checks the text of 500 small variants, or of one with
   1,000 cases, in a few seconds. One with 4,000 cases takes most of a minute, and 16,000 far longer.
+
+### If the release is refused
+
+The package can't see your old type, so the new type doesn't get its `where`, and has just the field
+types that you declared. A value that only fits one of the two would stop a converter. So both say
+`claim never panics`, and `stet release` refuses the program unless it can prove that, even of a
+converter that you never call. `stet run` and `stet build` don't prove claims, so there a converter can
+still stop. Run `stet prove` before you convert real records that way.
+
+A refusal names the converter, and usually shows a value that would stop it. Mend the cause, and write
+the text again. Don't delete the claim.
+
+| The cause | What to do |
+|-|-|
+| A field is declared with a wider or narrower range than it has, such as `Int` for a `Qty`. | Declare it with its own type, as in `required("seats", "legacy.Qty")`. |
+| The old type's `where` is about which fields are on. | Say the same in the rules. A `where` that follows from them is fine. |
+| It's about values, such as `start <= end`, which no rule can see. | Move those fields and the `where` into a record of their own, and declare that as one field. Or, if the fields are shared, add the same `where` to the printed type by hand, each time that you write it. |
 
 ## Rules
 
@@ -341,6 +358,9 @@ The rest is only tested, by scripts in test/ that compile the text in a project 
   names, 20 types of value, and very deep and long rules. large.sh tries 40 variants, and 256 cases.
 - That it doesn't compile with a field too many or too few, and can be released under
   `must not panic`, in examples.sh.
+- That a release is refused if a converter could stop, and not otherwise. stopping.sh tries wider,
+  narrower and equal ranges, conditions on the old type, and the ways to mend a refusal. Your own release
+  proves that your converters don't panic.
 - That the migration above runs as shown, in migrating.sh.
 
 tests/writing.tests checks the reason for a refusal, that a design gives the same text again, and that

@@ -75,6 +75,11 @@ fn Writer.types(self) -> Text {
 fn Writer.old_local(self, name: Str) -> Text { "old{@names.new}_{name}" }
 fn Writer.new_local(self, name: Str) -> Text { "new{@names.new}_{name}" }
 
+// Building a record panics if a value is outside its field's range, or breaks the record's `where`.
+// The package can't see those, so it leaves the user's release to prove that they're met. Unlike
+// `must not panic`, this claim asks nothing of the other code in the old type's module.
+const never_stops: List<Text> = ["claim never panics", ""]
+
 // Each converter copies its whole argument, and moves the fields out of that. Copying a field by
 // itself would turn a Str into a Text, and a `take` parameter gets a warning if its type is plain.
 fn Writer.to_new(self, description: Description) -> Text {
@@ -97,7 +102,8 @@ fn Writer.to_new(self, description: Description) -> Text {
     "",
   ]
 
-  body = checks
+  body = never_stops
+    + checks
     + block(old, bindings, " = copy old{new}")
     + [""]
     + block(new, shared + description.variants.flat_map(variant => @choose_case(variant)))
@@ -106,8 +112,8 @@ fn Writer.to_new(self, description: Description) -> Text {
 }
 
 // A record that obeys the rules has what's fixed, and a case of each variant, so only the first
-// refusal can happen. The others aren't panics, since a program with `must not panic` would have to
-// prove that again before it could be released.
+// refusal can happen. The others aren't panics, since the user's release would then have to prove
+// that again.
 fn Writer.refusal(self) -> Text { "fail illegal{@names.new}" }
 
 fn Writer.fields_of(self, variant: Variant) -> List<Field> {
@@ -151,7 +157,8 @@ fn Writer.to_old(self, description: Description) -> Text {
     description.shared.map(field => field.name) + description.variants.map(variant => variant.name)
   values = @fields.map(field => "{field.name}: {@restored(field, description)},")
 
-  body = block(new, members.map(name => "{name}: {@new_local(name)},"), " = copy new{new}")
+  body = never_stops
+    + block(new, members.map(name => "{name}: {@new_local(name)},"), " = copy new{new}")
     + [""]
     + description.variants.flat_map(variant => @restore_case(variant) + [""])
     + block(old, values)

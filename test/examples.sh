@@ -7,7 +7,7 @@ generate examples > src/types.stet
 cp "$package/tests/examples/program.stet.in" src/main.stet
 cleanly release
 grep -q 'tests passed' ../report
-grep -q '^Proved  *3 claims' ../report
+grep -q '^Proved  *17 claims' ../report  # The program has 3, and each of the 7 designs' texts has 2.
 
 # Changes the old types by a sed command, and expects an error that says this.
 expect_refused() {

@@ -52,6 +52,19 @@ expect_refused to_old
 old_booking "$dates" 'where paid == (receipt is not none)'
 expect_printed 'start: 5, end: 2'
 
+# These are README.md's two ways to keep a condition on values.
+old_booking "$dates" 'where start <= end'
+program 'start: 1, end: 2' 'booking.start = 2'
+sed '1,/^}$/s/^}$/} where start <= end/' src/bookings.stet > ../edited
+mv ../edited src/bookings.stet
+expect_printed 'start: 2, end: 2'
+
+old_booking 'stay: Stay, receipt: Text? = none'
+echo 'pub data Stay { start: Int, end: Int } where start <= end' >> src/legacy.stet
+design Text stay legacy.Stay
+program 'stay: legacy.Stay { start: 1, end: 2 }'
+expect_printed 'start: 1, end: 2'
+
 old_booking 'seats: Qty, receipt: Text? = none'
 design Text seats Int
 program 'seats: 2' 'booking.seats = 0'
