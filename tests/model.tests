@@ -93,16 +93,36 @@ fn check_variants(variants: [Variant], fields: [Field]) {
   }
 }
 
+// Says whether switching a field in any of these records gives another of them.
+fn is_free(field: Field, records: [Record<Text>]) -> Bool {
+  with_field = records.filter(record => Rule.on(field.name).is_true(record))
+  with_field.size * 2 == records.size
+    and with_field.all(record => records.has(without(record, field.name)))
+}
+
 // A field is in a variant just if it varies, and either it's listed or switching it can make a
 // legal record illegal.
 fn check_factoring(description: Description, field: Field, legal: [Record<Text>], is_listed: Bool) {
-  with_field = legal.filter(record => Rule.on(field.name).is_true(record))
-  varies = 0 < with_field.size < legal.size
-  is_free = with_field.size * 2 == legal.size
-    and with_field.all(record => legal.has(without(record, field.name)))
+  varies = 0 < legal.count(record => Rule.on(field.name).is_true(record)) < legal.size
   expect description.variants.count(variant => is_split_on(variant, field.name))
-    == Int(varies and (is_listed or not is_free))
+    == Int(varies and (is_listed or not is_free(field, legal)))
   expect description.fixed.has(field.name) == (not varies and field.kind is not :required)
+}
+
+// The fields of a rule "exactly one of (a, b, c)" that lists just fields.
+fn kinds_in(rule: Rule) -> List<Text> {
+  :exactly(1, parts) = rule else return []
+  names = parts.filter_map(part => if part is :on(name) { some(name) } else { none })
+  if names.size == parts.size { names } else { [] }
+}
+
+// A field that makes no difference to a kind is a Bool or an optional in each record of that kind,
+// unless it's listed.
+fn check_kind(design: Design, kind: Str, field: Field, legal: [Record<Text>]) {
+  of_kind = legal.filter(record => Rule.on(kind).is_true(record))
+  if is_free(field, of_kind) {
+    for record in of_kind { expect shape_of(design, record).1.has(field) }
+  }
 }
 
 // No variant has fields from two groups of rules that only share fields that are factored out.
@@ -225,6 +245,9 @@ fn check_promises(fields: List<Field>, rules: [Rule], texts: List<Text>, split_o
     is_mentioned = rules.any(rule => rule.mentions(field.name))
     expect is_mentioned or design.description.shared.has(field)
     check_factoring(design.description, field, legal, split_on.has(field.name))
+    if not split_on.has(field.name) {
+      for kind in rules.flat_map(kinds_in) { check_kind(design, kind, field, legal) }
+    }
   }
 
   if design.description.variants.map(variant => variant.cases.size).max() is some(most) {
@@ -293,6 +316,48 @@ test "so does one whose groups of rules share a field that may make no differenc
       })
     }
 
+    check_design(edit rng, fields, rules)
+  }
+}
+
+// Asks for some of these fields to be on or off. One kind's rule often leaves out what another's
+// has.
+fn random_demand(edit rng: random.Rng, options: [Field]) -> Rule {
+  var parts = options.map(field => Rule.on(field.name))
+  for edit part in parts {
+    if rng.below(2) == 0 { part = :opposite(part) }
+  }
+
+  rng.shuffle(edit parts)
+  parts.truncate(1 + rng.below(parts.size))
+  :at_least(if rng.below(2) == 0 { 1 } else { parts.size }, parts)
+}
+
+// Two lists of kinds may share a field, and one may have a field twice.
+test "so does one whose records are of several kinds, each with a rule of its own" (seed: u64) {
+  var rng = random.new(seed)
+  for _ in 0..10 {
+    fields = random_fields(edit rng, 9)
+    (kinds, options) = (fields[..5], fields[5..])
+    lists: List<[Field]> = if rng.below(3) > 0 {
+      [kinds]
+    } else {
+      [kinds[..3], kinds[2 + rng.below(2)..]]
+    }
+
+    var rules = List<Rule>()
+    for listed in lists {
+      var parts = listed.map(field => Rule.on(field.name))
+      if rng.below(8) == 0 { parts.push(parts[0]) }
+      rules.push(if rng.below(4) == 0 { :at_most(1, parts) } else { :exactly(1, parts) })
+    }
+
+    for kind in kinds {
+      rules.push(:if_then(:on(kind.name), random_demand(edit rng, options)))
+    }
+
+    if rng.below(4) == 0 { rules.push(random_rule(edit rng, fields, 1)) }
+    rng.shuffle(edit rules)
     check_design(edit rng, fields, rules)
   }
 }
