@@ -1,5 +1,5 @@
 // Designs whose records are each of one kind, out of several that a rule lists.
-import variants { Design, Field, flag, optional }
+import variants { Design, Field, flag, optional, required }
 
 fn cases_of(design: Design) -> List<(Text, List<Field>)> {
   [state] = design.description.variants else panic("expected one variant")
@@ -39,4 +39,41 @@ test "a pickup isn't split on its address, whatever the fields' order" {
   expect cases_of(delivery(options, max_cases: 5)) == cases
   expect delivery(options, max_cases: 4) fails :too_many_cases(4)
   expect cases_of(delivery(options, split_on: ["address"])).size == 8
+}
+
+const wordings: List<Text> = ["exactly one", "at most one"]
+
+fn numbered(prefix: Str, count: Size) -> List<Text> { List.filled_by(count, i => "{prefix}{i}") }
+
+// Each option is needed by one kind, and forbidden by the next.
+fn paired(wording: Str, count: Size, max_cases: Int) -> Design {
+  kinds = numbered("k", count)
+  fields =
+    kinds.map(name => flag(name)) + numbered("x", count / 2).map(name => optional(name, "Text"))
+  rules = List.filled_by(count, i => "if k{i} then {["", "not "][i % 2]}x{i / 2}")
+  Design.new("Event", fields, ["{wording} of ({kinds.join(", ")})"] + rules, max_cases)
+}
+
+// Splitting on the options first would double the time with each, and run out of it.
+test "kinds that each need or forbid one field get a case each" {
+  count = each(34, 100)
+  cases = cases_of(paired("exactly one", count, 100))
+  expect cases.map(((name, _)) => name).sorted() == numbered("k", count).sorted()
+
+  for i in 0..count {
+    held = numbered("x", count / 2).filter_map(name => {
+      if name != "x{i / 2}" { return optional(name, "Text") }
+      if i % 2 == 0 { required(name, "Text") } else { none }
+    })
+
+    expect cases.has(("k{i}", held))
+  }
+}
+
+test "34 such kinds are promptly refused by a limit of 33" {
+  expect paired(wordings[each(0..2)], 34, 33) fails :too_many_cases(33)
+}
+
+test "there's at most one more case if a record can be of no kind" {
+  expect cases_of(paired("at most one", 34, 100)).size <= 35
 }
