@@ -1,4 +1,5 @@
 // Designs whose records are each of one kind, out of several that a rule lists.
+import random
 import variants { Design, Field, flag, optional, required }
 
 fn cases_of(design: Design) -> List<(Text, List<Field>)> {
@@ -76,4 +77,58 @@ test "34 such kinds are promptly refused by a limit of 33" {
 
 test "there's at most one more case if a record can be of no kind" {
   expect cases_of(paired("at most one", 34, 100)).size <= 35
+}
+
+// Each kind needs or forbids some of the options, in one rule or in several.
+fn check_random_kinds(
+  edit rng: random.Rng,
+  wording: Str,
+  count: Size,
+  options: Size,
+  each_has: Size,
+) {
+  kinds = numbered("k", count)
+  var names = numbered("x", options), demands = Map<Text, Map<Text, Bool>>()
+  var fields =
+    (kinds + names).map(name => if rng.below(2) == 0 { flag(name) } else { optional(name, "Text") })
+  var rules: List<Text> = ["{wording} of ({kinds.join(", ")})"]
+  for kind in kinds {
+    rng.shuffle(edit names)
+    demands[kind] = Map.of(names[..each_has], name => (name, rng.below(2) == 0))
+    parts = demands[kind].map((name, is_on) => if is_on { name } else { "not {name}" })
+    for some_parts in parts.chunks(1 + rng.below(each_has)) {
+      rules.push("if {kind} then {some_parts.join(" and ")}")
+    }
+  }
+
+  rng.shuffle(edit fields)
+  rng.shuffle(edit rules)
+  max_cases = count + Int(wording == "at most one")
+  cases = Design.new("Event", fields, rules, max_cases).description.variants[0].cases
+
+  // A kind has one case, which fixes no option but those that it asks about.
+  for kind in kinds {
+    [case] = cases.filter(each => each.fixed.get(kind) != false) else panic("{kind} is split")
+    if wording == "exactly one" {
+      for name in names { expect case.fixed.get(name) == demands[kind].get(name) }
+    }
+  }
+}
+
+test "any kinds that only need or forbid fields get a case each" (seed: u64) {
+  var rng = random.new(seed)
+  options = 1 + rng.below(12)
+  check_random_kinds(
+    edit rng,
+    wordings[rng.below(2)],
+    2 + rng.below(15),
+    options,
+    1 + rng.below(options),
+  )
+}
+
+test "so do dozens of them, promptly" {
+  var rng = random.new(1)
+  (count, options, each_has) = each((80, 30, 5), (40, 60, 8))
+  check_random_kinds(edit rng, wordings[each(0..2)], count, options, each_has)
 }
