@@ -1,24 +1,10 @@
 # Notes
 
-## Open questions about the spec
-- **May `split_on` list a field that no rule mentions?** The ticket splits any listed field that's
-  free, but the spec says that such a field never causes a split (rule 4). The spec wins, so the call
-  fails and names the field. A caller who wants that split can add a rule such as `gift or not gift`.
-- **One variant type, or several?** The spec says that independent options stay options. Two
-  groups of rules that have nothing to do with each other are independent too, and one list of
-  cases would have to multiply them out. So each group gets a variant type of its own, and
-  "exactly one variant" means exactly one case of each. Rules that all hang together give one type.
-- **What can a rule say?** The spec's example is about flags and presence, so a rule only sees
-  whether a flag is set and whether a field has a value. It can't look at the value.
-- **What is "most informative"?** The field whose answer leaves the fewest combinations of the other
-  fields open. A field is open if what's left of the rules still mentions it, so one that has become
-  free isn't. That is a greedy choice, so the cases are few but not always the fewest possible.
-
 ## Rules that must always hold
 1. Every legal record belongs to exactly one case of each variant.
 2. A legal record that is converted, and converted back, is unchanged.
 3. Every value of the new description satisfies the original rules.
-4. A field that no rule mentions never causes a split, even if it's listed in `split_on`.
+4. A field that no rule mentions never causes a split, so listing it in `split_on` is refused.
 5. The report lists every record that fits no case, and no other.
 6. A case's name hides nothing: each field that the case turns on is in its name, or is brought by a
    field that is. README.md says what "brings" means.
@@ -37,8 +23,20 @@
     would be with no list.
 14. `split_on` never changes which records are legal, or what a report says. An empty list changes
     no answer, and nor does a list's order or a repeat in it.
+15. A field that makes no difference to a kind never splits that kind, unless it's in `split_on`. A
+    kind is a field in a whole rule `exactly one of (a, b, c)` that lists just fields.
 
 ## Other rules
+- Groups of rules that have nothing to do with each other get a variant each, so the spec's "exactly
+  one variant" means exactly one case of each.
+- A rule only sees whether a field is on, and never its value.
+- The most informative field is the one whose answer leaves the fewest combinations of the other
+  fields open. A field is open if what's left of the rules still mentions it, so one that has become
+  free isn't. That is a greedy choice, so the cases are few but not always the fewest possible.
+- That field gives way while two or more kinds of a rule are open, and it makes no difference to one of
+  them. The first open kind is split on instead, in the order that the rules list them. For this, the
+  fields of a whole rule `at most one of (a, b, c)` are kinds too, as is having none of them, but they
+  come after those of `exactly one of`. The count may be written as `1`, and the rule in parentheses.
 - Of two equally informative fields, a flag is split on before an optional field, and then the one
   that was declared first.
 - A variant's cases are in order of how many fields they turn on. The variants are in the order of

@@ -225,6 +225,11 @@ problem, and is never dropped.
   paid" does beside "if shipped then paid" and "if wrapped then gift".
 - A group is split on the field whose answer leaves the least open, and so on down. A field that's
   still free in a case stays a Bool or an optional there, unless you list it in `split_on`.
+- If a whole rule is `exactly one of (a, b, c)`, and lists just fields, each of those is a *kind* of
+  record. A field that makes no difference to a kind is a Bool or an optional in all of that kind's
+  cases, unless you list it in `split_on`. The kinds are split on first where that takes it.
+- So are the fields of a whole rule `at most one of (a, b, c)`, to keep designing quick. But the last of
+  those may stay a Bool or an optional, and there's no promise about what splits them.
 
 Designing takes milliseconds for dozens of fields. If 200 all depend on each other, it takes a second
 or two with a rule for each field, and a minute with a rule for each pair. A million small records
@@ -308,10 +313,8 @@ declared, each as its own kind. These hold for any fields, any rules and any `sp
 The proofs have these limits:
 
 - They start from the rules as they were read. Reading a rule's text is only tested.
-- They don't say that the cases are few, or that an independent option stays an option. One kind of
-  record can be split on a field that only matters to other kinds.
-- They don't say that `Design.new` finishes, or how soon. It can take minutes for a few dozen cases.
-  REVIEWS.md has an example of this, and of the needless split.
+- They don't say that the cases are few, or that an independent option stays an option.
+- They don't say that `Design.new` finishes, or how soon.
 - They're checked for records whose values are Text. The claims about a single call are checked for the
   demo's type too. Those about two calls, such as a round trip, are in proved.stet.
 
@@ -327,7 +330,9 @@ These are only tested, most by trying every record and value of random designs a
 - The printed declarations. test/declarations.sh compiles those of over 200 designs, which have
   several variants, keywords for names, or names that clash with each other or with a field's type.
 - The choice of splits, which of the mentioned fields are factored out, and that unrelated rules get a
-  variant each. A field that makes no difference to any record isn't split on, unless it's listed.
+  variant each. A field that makes no difference to any record isn't split on, unless it's listed,
+  and one that makes none to a kind doesn't split that kind.
+- That up to 100 kinds which only need or forbid fields get a case each, and promptly.
 - That `split_on` leaves the other fields as they'd be with no list, and that its order and repeats
   make no difference.
 - That `max_cases` refuses just the designs that are over it, and does so promptly for a large count

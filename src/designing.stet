@@ -165,7 +165,12 @@ pub fn Design.new(
     fail :contradiction(conflict.map(rule => rule.text))
   }
 
-  options = splitting.SplitOptions { preferred: descriptions.flags_first(fields), max_cases }
+  options = splitting.SplitOptions {
+    preferred: descriptions.flags_first(fields),
+    max_cases,
+    choices: parsed.filter_map(rule => rule.choice),
+  }
+
   wanted = fields_to_split(split_on, options.preferred, kinds, parsed)
   layout = {
     layouts.split_further(layouts.lay_out(ruling.combined(parsed, kinds), options), wanted, options)

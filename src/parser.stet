@@ -19,19 +19,40 @@ pub spec fn is_about(condition: Condition, fields: Set<Text>) -> Bool {
 
 // `names` has each field that the text names. The condition may not mention them all, since a count
 // such as "at most 2 of (a, b)" is read as a constant.
-pub data Parsed { condition: Condition, names: Set<Text> }
+pub data Parsed { condition: Condition, names: Set<Text>, choice: Choice? }
+
+// A whole rule that's "exactly one of" or "at most one of" some fields, which are kinds of record.
+pub data Choice { kinds: List<Text>, can_be_none: Bool }
 
 // A name that isn't in `fields` is refused, or a typo would be a field that's never on.
 pub fn parse(text: Str, fields: Set<Text>) -> Parsed fails ParseError {
   claim if succeeds { is_about(result.condition, fields) }
 
   var input = scan.new(text), names = Set<Text>()
-  condition = parse_rule(edit input, fields, edit names) catch TooDeep(_) {
+  {
+    condition = parse_rule(edit input, fields, edit names)
+    input.expect_end()
+    Parsed { condition, names, choice: choice_in(text, fields) }
+  } catch TooDeep(_) {
     fail input.error("the rule is nested too deeply")
   }
+}
 
-  input.expect_end()
-  Parsed { condition, names }
+// This goes by the rule's words, since other rules can have the same condition. "not (a and b)" has
+// that of "at most one of (a, b)".
+fn choice_in(text: Str, fields: Set<Text>) -> Choice? {
+  var input = scan.new(text), names = Set<Text>()
+  while input.eat_token("(") {}
+  can_be_none = eat_phrase(edit input, "at most")
+  if not (can_be_none or eat_phrase(edit input, "exactly")) or parse_count(edit input) != 1 {
+    return none
+  }
+
+  parts = parse_list(edit input, fields, edit names)
+  while input.eat_token(")") {}
+  is_whole_rule = token_start(edit input) == text.size
+  if not is_whole_rule or parts.any(part => part is not :field(_, true)) { return none }
+  Choice { kinds: names.keys(), can_be_none }
 }
 
 fn parse_rule(edit input: Scanner, fields: Set<Text>, edit names: Set<Text>) -> Condition {

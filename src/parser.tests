@@ -77,3 +77,21 @@ test names_in {
   "at most 2 of (a, b)"           => "a b"
   "c and not at least 2 of ((a))" => "c a"
 }
+
+fn kinds_in(rule: Str) -> Text {
+  choice = parse(rule, Set.of(abc)).choice else return "no choice"
+  choice.kinds.join(" ") + if choice.can_be_none { " or none" } else { "" }
+}
+
+test kinds_in {
+  "exactly one of (b, a, c)"         => "b a c"
+  "((exactly 1 of ((a), 'b', a)))\n" => "a b"
+  "at most one of (a, b)"            => "a b or none"
+  "not (a and b)"                    => "no choice"
+  "at least one of (a, b)"           => "no choice"
+  "at most 2 of (a, b, c)"           => "no choice"
+  "exactly one of (a, not b)"        => "no choice"
+  "exactly one of (a, b and c)"      => "no choice"
+  "(exactly one of (a, b)) or c"     => "no choice"
+  "if c then exactly one of (a, b)"  => "no choice"
+}

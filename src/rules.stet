@@ -8,7 +8,7 @@ import ./parser
 import ./simplifying { Settings, given }
 import ./solving { is_possible }
 
-pub data Rule { text: Text, condition: Condition, names: Set<Text> }
+pub data Rule { text: Text, condition: Condition, names: Set<Text>, choice: parser.Choice? }
 
 pub data BadRule { text: Text, error: scan.ParseError }
 
@@ -63,7 +63,7 @@ pub fn parse_rules(texts: [Text], kinds: Map<Text, Kind>) -> List<Rule> fails Ba
   names = Set.of(kinds.keys())
   texts.map(text => {
     parsed = parser.parse(text, names) catch error { fail BadRule { text, error } }
-    Rule { text, condition: parsed.condition, names: parsed.names }
+    Rule { text, condition: parsed.condition, names: parsed.names, choice: parsed.choice }
   })
 }
 

@@ -104,13 +104,16 @@ fn check_random_kinds(
   rng.shuffle(edit fields)
   rng.shuffle(edit rules)
   max_cases = count + Int(wording == "at most one")
-  cases = Design.new("Event", fields, rules, max_cases).description.variants[0].cases
+  description = Design.new("Event", fields, rules, max_cases).description
 
-  // A kind has one case, which fixes no option but those that it asks about.
+  // A kind has one case, and has no option fixed but those that it asks about.
   for kind in kinds {
-    [case] = cases.filter(each => each.fixed.get(kind) != false) else panic("{kind} is split")
+    [case] = description.variants[0].cases.filter(each => each.fixed.get(kind) != false)
+      else panic("{kind} is split")
     if wording == "exactly one" {
-      for name in names { expect case.fixed.get(name) == demands[kind].get(name) }
+      for name in names {
+        expect (case.fixed.get(name) else description.fixed.get(name)) == demands[kind].get(name)
+      }
     }
   }
 }
@@ -131,4 +134,16 @@ test "so do dozens of them, promptly" {
   var rng = random.new(1)
   (count, options, each_has) = each((80, 30, 5), (40, 60, 8))
   check_random_kinds(edit rng, wordings[each(0..2)], count, options, each_has)
+}
+
+test "the most informative field still comes first if it matters to every kind" {
+  fields = "morning early1 early2 late1 late2".words().map(name => flag(name))
+  rules: List<Text> = [
+    "at most one of (early1, late1)",
+    "at most one of (early2, late2)",
+    "if morning then not (late1 or late2)",
+    "if not morning then not (early1 or early2)",
+  ]
+  expect cases_of(Design.new("Shifts", fields, rules))
+    == [("plain", [flag("late1"), flag("late2")]), ("morning", [flag("early1"), flag("early2")])]
 }
