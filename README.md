@@ -231,15 +231,30 @@ problem, and is never dropped.
 - So are the fields of a whole rule `at most one of (a, b, c)`, to keep designing quick. But the last of
   those may stay a Bool or an optional, and there's no promise about what splits them.
 
-Designing takes milliseconds for dozens of fields. If 200 all depend on each other, it takes a second
-or two with a rule for each field, and a minute with a rule for each pair. A million small records
-are checked, or converted both ways, in about a second.
+Some rules need a number of cases that doubles with each field. Pass `max_cases: 100` to `Design.new`
+to have it fail when a variant needs more.
 
-Some rules need a number of cases that doubles with each field, and 16,000 cases take ten seconds.
-Pass `max_cases: 100` to `Design.new` to have it fail when a variant needs more. There's no limit on
-work, so that doesn't bound time or memory for rules that are made to be hard. Each `exactly` that's
-nested in another doubles a rule's size, so 22 levels take gigabytes. Run a stranger's rules under
-limits of your own.
+## How long it takes
+
+These were measured in an optimized build. `stet run` and tests take several times as long.
+
+| Design | Time |
+|-|-|
+| A few dozen fields in small groups, or in a chain | Milliseconds |
+| Up to 100 kinds that each need or forbid a few fields, with `exactly one of` or `at most one of` | A second or two at most |
+| A contradiction such as `at least 41` votes from 40 members who have one each | Under a second |
+| The same with `exactly 41`, and more rules for each member | Up to ten seconds |
+| 200 fields that all depend on each other, with a rule for each field | A second or two |
+| The same with a rule for each pair | A minute |
+| 16,000 cases | Ten seconds |
+
+A million small records are checked, or converted both ways, in about a second.
+
+There's no limit on work, and `max_cases` doesn't bound time or memory. Some rules are hard even with a
+few dozen fields and a short answer, and then each further field can double the time. That can happen
+with large counts that overlap, a count of fields that other rules tie together, or kinds that are
+spelled out in other words than the two above. Each `exactly` that's nested in another doubles a rule's
+size, so 22 levels take gigabytes. Run a stranger's rules under limits of your own.
 
 ## Picking fields to split on
 
@@ -332,7 +347,8 @@ These are only tested, most by trying every record and value of random designs a
 - The choice of splits, which of the mentioned fields are factored out, and that unrelated rules get a
   variant each. A field that makes no difference to any record isn't split on, unless it's listed,
   and one that makes none to a kind doesn't split that kind.
-- That up to 100 kinds which only need or forbid fields get a case each, and promptly.
+- That up to 100 kinds which only need or forbid fields promptly get a case each, and that a count
+  that's one too high for its members is promptly called a contradiction, in a dozen wordings.
 - That `split_on` leaves the other fields as they'd be with no list, and that its order and repeats
   make no difference.
 - That `max_cases` refuses just the designs that are over it, and does so promptly for a large count

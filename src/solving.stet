@@ -2,6 +2,7 @@
 import ./conditions {
   Condition, all_of, can_be_true, is_switched, is_true, mentions, only_mentioned_fields_matter,
 }
+import ./ordering
 import ./simplifying { Settings, agrees, given, given_one, overridden, reduce, requirements }
 
 part proofs/solving
@@ -126,14 +127,18 @@ fn join(take first: Group, take second: Group) -> Group {
 pub fn is_possible(condition: Condition) -> Bool {
   claim result == can_be_true(condition)
 
-  var search = Search {}
+  var search = Search.new(condition)
   search.is_possible(condition)
 }
 
 // A search remembers what it has found impossible. What's left of a count is the same whichever of
 // the earlier fields were on, so it would otherwise be tried again for every choice of them.
-type Search { dead_ends: Set<Condition> = Set() }
+type Search { dead_ends: Set<Condition>, begun: List<Set<Text>> }
   claim every condition in @dead_ends { not can_be_true(condition) }
+
+fn Search.new(condition: Condition) -> Search {
+  Search { dead_ends: Set(), begun: [condition.names()] }
+}
 
 // A count of half of 200 fields needs about this many. The limit only keeps a long search's memory
 // from growing without end, and changes no answer.
@@ -169,8 +174,19 @@ fn Search.is_group_possible(edit self, group: Condition) -> Bool {
 
   if @dead_ends.has(group) { return false }
 
-  name = most_mentioned(group)
-  found = @is_possible_with(group, name, true) or @is_possible_with(group, name, false)
+  ordering.Step { name, is_on, cluster } = ordering.next_step(group, @begun)
+  @begun.push(cluster)
+
+  // The other setting can't do better unless some part of the group asks for it.
+  found = @is_possible_with(group, name, is_on)
+    or (group.asks_for(name, not is_on) and @is_possible_with(group, name, not is_on))
+  prove every on: SpecSet<Text> {
+    if is_true(group, on) { found }
+  } by {
+    prove is_switched(on, if is_on { on.with_key(name) } else { on.without(name) }, name, is_on)
+  }
+
+  _ = @begun.pop()
   if not found { @remember(group) }
   found
 }
@@ -194,20 +210,6 @@ fn Search.is_possible_with(edit self, condition: Condition, name: Str, is_on: Bo
   }
 
   @is_possible(rest)
-}
-
-fn most_mentioned(condition: Condition) -> Text {
-  var counts = Map<Text, Int>()
-  count_mentions(condition, edit counts)
-  counts.entry_list().max_by(entry => entry.value)?.key else panic("a simplified group has a field")
-}
-
-fn count_mentions(condition: Condition, edit counts: Map<Text, Int>) {
-  match condition {
-    :constant(_) => {}
-    :field(name, _) => counts.increment(name)
-    :at_least(_, parts) => for part in parts { count_mentions(part, edit counts) }
-  }
 }
 
 // Says whether every record that satisfies the premise satisfies the consequence too.
@@ -306,8 +308,9 @@ pub fn constant_fields(condition: Condition) -> Settings {
   claim every name, _ in result { mentions(condition, name) }
 
   reduced = reduce(condition)
-  var fixed = reduced.fixed, search = Search {}
+  var fixed = reduced.fixed
   for group in independent_groups(reduced.rest) {
+    var search = Search.new(group)
     for name in group.names() {
       if not search.is_possible_with(group, name, true) {
         fixed[name] = false

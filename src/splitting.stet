@@ -185,6 +185,10 @@ fn next_field(condition: Condition, options: SplitOptions) -> Text {
     .map(choice => Choice { ..choice, kinds: choice.kinds.filter(kind => names.has(kind)) })
     .filter(choice => choice.kinds.size > 1)
     .sorted_by(choice => choice.can_be_none)
+  prove every choice in open {
+    every kind in choice.kinds { names.has(kind) }
+  }
+
   for choice in open {
     if choice.kinds.has(best) { break }
     if is_free_in_a_kind(condition, choice, best) { return open[0].kinds[0] }
