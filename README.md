@@ -159,10 +159,16 @@ A-2 stays behind, since it breaks 2 rules
 - The converters copy their argument, and never compare or show a value. So a field can have any type
   that can be copied, but the old type can't be a `unique type`. If it's in another module, its fields
   have to be public.
-- The three types' names start with the new type's, so several designs' texts can share a module. One
-  gets `_2`, `_3` and so on if the old type has it, or it's part of a field's type. The package can't
-  see the rest of your module, so don't give those names to anything else there. Nor should a constant
-  there be named like the text's locals, such as `oldOrder`.
+- A design named Order takes the names `Order`, `OrderConverter`, `OrderIllegalRecord` and
+  `OrderMisfit`, and one for each variant's type. That's `OrderState` for a lone variant. Each of
+  several is named after its first flag, or else its first field, as in `OrderGiftState`. Any but
+  `Order` gets `_2`, `_3` and so on if it's part of a field's type. So does a variant's if another
+  variant has it, and one of the other three if the old type has it.
+- The package can't see the rest of your module, or another design. So designs can only share a module
+  if they take different names, and those whose names clash each need a module. For example, an Order
+  with a variant for `refund` and an OrderRefund with a lone variant both declare `OrderRefundState`.
+  Don't give those names to anything else in the module. Nor should a constant there be named like the
+  text's locals, such as `oldOrder`.
 - Each variant adds to the text's size. Stet checks the text of 500 small variants, or of one with
   1,000 cases, in a few seconds. One with 4,000 cases takes most of a minute, and 16,000 far longer.
 
@@ -382,6 +388,7 @@ The rest is only tested, by scripts in test/ that compile the text in a project 
 - That a release is refused if a converter could stop, and not otherwise. stopping.sh tries wider,
   narrower and equal ranges, conditions on the old type, and the ways to mend a refusal. Your own release
   proves that your converters don't panic.
+- That designs whose names clash work with a module each, in modules.sh.
 - That the migration above runs as shown, in migrating.sh.
 
 tests/writing.tests checks the reason for a refusal, that a design gives the same text again, and that

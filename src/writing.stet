@@ -31,8 +31,8 @@ pub fn converters(
   ].join("\n")
 }
 
-// No ending is the end of another, or of a variant's type's name. So these can't clash with the
-// names in any other design's text, or with a variant's type.
+// No ending is the end of another, or of a variant's type's name. So these can't clash with
+// another design's three, or with a variant's type.
 fn choose_names(old_type: Str, new_type: Str, fields: [Field]) -> Names {
   taken = naming.type_words(old_type) + fields.flat_map(field => naming.type_words(field.type_name))
   Names {

@@ -6,9 +6,9 @@ package=$PWD
 scratch=$(mktemp -d)
 trap 'rm -rf "$scratch"' EXIT
 
-# Runs one of the package's programs in tests/.
+# Runs one of the package's programs in tests/, with any further arguments.
 generate() {
-  (cd "$package" && stet run "tests/$1/main.stet")
+  (cd "$package" && main="tests/$1/main.stet" && shift && stet run "$main" -- "$@")
 }
 
 # Runs a command of stet's, which has to pass with no warning.

@@ -2,8 +2,6 @@
 # A migration is refused at release if a written converter could stop, and is otherwise released.
 . test/standalone.inc
 
-(cd "$package" && stet build tests/booking/main.stet --dev -o "$scratch/writer")
-
 # Writes the old type, with these fields beside paid, and this condition.
 old_booking() {
   cat > src/legacy.stet <<END
@@ -16,7 +14,7 @@ END
 }
 
 design() {
-  ../writer "$@" > src/bookings.stet
+  generate booking "$@" > src/bookings.stet
 }
 
 # Writes a program that converts an old booking, runs a statement, and converts it back.
