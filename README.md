@@ -187,7 +187,7 @@ the text again. Don't delete the claim.
 |-|-|
 | A field is declared with a wider or narrower range than it has, such as `Int` for a `Qty`. | Declare it with its own type, as in `required("seats", "legacy.Qty")`. |
 | The old type's `where` is about which fields are on. | Say the same in the rules. A `where` that follows from them is fine. |
-| It's about values, such as `start <= end`, which no rule can see. | Move those fields and the `where` into a record of their own, and declare that as one field. Or, if the fields are shared, add the same `where` to the printed type by hand, each time that you write it. |
+| It's about values, such as `start <= end`, which no rule can see. | Move those fields and the `where` into a record of their own, and declare that as one field. Or, if the fields are shared, add the same `where` to the printed type by hand, each time that you write it. As with the old type, an edit that breaks the `where` then stops your own code. |
 
 ## Rules
 
@@ -233,9 +233,9 @@ problem, and is never dropped.
   still free in a case stays a Bool or an optional there, unless you list it in `split_on`.
 - If a whole rule is `exactly one of (a, b, c)`, and lists just fields, each of those is a *kind* of
   record. A field that makes no difference to a kind is a Bool or an optional in all of that kind's
-  cases, unless you list it in `split_on`. The kinds are split on first where that takes it.
-- So are the fields of a whole rule `at most one of (a, b, c)`, to keep designing quick. But the last of
-  those may stay a Bool or an optional, and there's no promise about what splits them.
+  cases, unless you list it in `split_on`. So the kinds are split on before such a field.
+- The fields of a whole rule `at most one of (a, b, c)` go first in the same way, which keeps designing
+  quick. But the last of them may stay a Bool or an optional, and nothing is promised about what splits them.
 
 Some rules need a number of cases that doubles with each field. Pass `max_cases: 100` to `Design.new`
 to have it fail when a variant needs more.
@@ -385,9 +385,9 @@ The rest is only tested, by scripts in test/ that compile the text in a project 
   names, 20 types of value, and very deep and long rules. large.sh tries 40 variants, and 256 cases.
 - That it doesn't compile with a field too many or too few, and can be released under
   `must not panic`, in examples.sh.
-- That a release is refused if a converter could stop, and not otherwise. stopping.sh tries wider,
-  narrower and equal ranges, conditions on the old type, and the ways to mend a refusal. Your own release
-  proves that your converters don't panic.
+- That a release is refused if a converter could stop, and passes if the old type's `where` follows from
+  the rules. stopping.sh tries wider, narrower and equal ranges, conditions on the old type, and the ways
+  to mend a refusal. Your own release proves that your converters don't panic.
 - That designs whose names clash work with a module each, in modules.sh.
 - That the migration above runs as shown, in migrating.sh.
 

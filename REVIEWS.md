@@ -1,5 +1,7 @@
 # Reviews
 
+Bugs 1 to 4 have been fixed since, and README.md now gives the limit that bug 5 found.
+
 ## 2027-01-09, at c72e73d
 
 Two bugs, both in how `Design.new` picks cases. No record was lost, changed or wrongly reported.
