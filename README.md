@@ -164,6 +164,8 @@ A-2 stays behind, since it breaks 2 rules
   several is named after its first flag, or else its first field, as in `OrderGiftState`. Any but
   `Order` gets `_2`, `_3` and so on if it's part of a field's type. So does a variant's if another
   variant has it, and one of the other three if the old type has it.
+- A lone variant is the field `state`, and each of several is named like its type, as in `gift_state`.
+  That name gets a number too if a field or another variant has it.
 - The package can't see the rest of your module, or another design. So designs can only share a module
   if they take different names, and those whose names clash each need a module. For example, an Order
   with a variant for `refund` and an OrderRefund with a lone variant both declare `OrderRefundState`.
@@ -191,8 +193,8 @@ the text again. Don't delete the claim.
 
 ## Rules
 
-A field's name means that the flag is set, or that the field has a value. Put a name in single or
-double quotes if it's a word such as `not`, or has more than ASCII letters, digits and `_`.
+A field's name means that the flag is set, or that the field has a value. A rule never sees the value
+itself. Put a name in single or double quotes if it's a word such as `not`, or has more than ASCII letters, digits and `_`.
 
 | Write | For |
 |-|-|
