@@ -84,14 +84,20 @@ fn kinds_in(rule: Str) -> Text {
 }
 
 test kinds_in {
-  "exactly one of (b, a, c)"         => "b a c"
-  "((exactly 1 of ((a), 'b', a)))\n" => "a b"
-  "at most one of (a, b)"            => "a b or none"
-  "not (a and b)"                    => "no choice"
-  "at least one of (a, b)"           => "no choice"
-  "at most 2 of (a, b, c)"           => "no choice"
-  "exactly one of (a, not b)"        => "no choice"
-  "exactly one of (a, b and c)"      => "no choice"
-  "(exactly one of (a, b)) or c"     => "no choice"
-  "if c then exactly one of (a, b)"  => "no choice"
+  "exactly one of (b, a, c)"                      => "b a c"
+  "((exactly 1 of ((a), 'b', a)))\n"              => "a b"
+  "at most one of (a, b)"                         => "a b or none"
+  "exactly one of (not not a, at least 1 of (b))" => "a b"
+  "not (a and b)"                                 => "no choice"
+  "not not exactly one of (a, b)"                 => "no choice"
+  "at least 1 of (exactly one of (a, b))"         => "no choice"
+  "c and exactly one of (a, b)"                   => "no choice"
+  "exactly one of (a, b) only when c"             => "no choice"
+  "exactly one of (a, b) exactly when c"          => "no choice"
+  "at least one of (a, b)"                        => "no choice"
+  "at most 2 of (a, b, c)"                        => "no choice"
+  "exactly one of (a, not b)"                     => "no choice"
+  "exactly one of (a, b and c)"                   => "no choice"
+  "(exactly one of (a, b)) or c"                  => "no choice"
+  "if c then exactly one of (a, b)"               => "no choice"
 }

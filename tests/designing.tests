@@ -110,3 +110,66 @@ test "a flag that makes no difference doesn't move a variant forward" {
   found = Design.new("T", fields + [optional("z", "Text")], rules).description.variants
   expect found.map(variant => variant.name) == ["b_state", "x_state"]
 }
+
+test "a needless rule joins two variants" {
+  flags = "paid shipped gift wrapped".words().map(name => flag(name))
+  rules: List<Text> = ["if shipped then paid", "if wrapped then gift"]
+  expect Design.new("Order", flags, rules).description.declarations() == """
+    pub data Order \{
+      paid_state: OrderPaidState,
+      gift_state: OrderGiftState,
+    }
+
+    pub type OrderPaidState =
+      | plain
+      | paid(shipped: Bool)
+
+    pub type OrderGiftState =
+      | plain
+      | gift(wrapped: Bool)
+
+    """
+
+  joined = Design.new("Order", flags, rules + ["if shipped and wrapped then paid"])
+  expect joined.description.declarations() == """
+    pub data Order \{
+      state: OrderState,
+    }
+
+    pub type OrderState =
+      | plain
+      | paid(shipped: Bool)
+      | gift(wrapped: Bool)
+      | paid_gift(shipped: Bool, wrapped: Bool)
+
+    """
+}
+
+test "a limit of 0 cases only allows a design with no variant" {
+  flags: List<Field> = [flag("a"), flag("b")]
+  description = Design.new("T", flags, ["a"], max_cases: 0).description
+  expect description.variants.is_empty() and description.shared == [flag("b")]
+  expect first_refusal("a b", ["a or b"], [])
+    == "a variant needs more cases than max_cases, which is 0"
+}
+
+fn first_refusal(names: Str, rules: List<Text>, split_on: List<Text>) -> Text {
+  flags = names.words().map(name => flag(name))
+  _ = Design.new("T", flags, rules, max_cases: 0, split_on: split_on) catch e { return "{e}" }
+  "accepted"
+}
+
+// Each row mends the fault that the one before it was refused for.
+test first_refusal {
+  "a b a", ["a and not a", "b or z"], ["y"] => "there are two fields named a"
+  "a b", ["a and not a", "b or z"], ["y"]   => "there is no field named z, at 1:6 of the rule: b or z"
+  "a b", ["a and not a", "b or a"], ["y"]   => "no record can satisfy these rules: a and not a"
+  "a b", ["b or a"], ["y"]                  => "can't split on y, since there is no field named y"
+}
+
+test "a variant's type doesn't take the name of another's" {
+  flags = "is_paid isPaid x y".words().map(name => flag(name))
+  design = Design.new("Clash", flags, ["x only when is_paid", "y only when isPaid"])
+  expect design.description.variants.map(variant => (variant.name, variant.type_name))
+    == [("is_paid_state", "ClashIsPaidState"), ("isPaid_state", "ClashIsPaidState_2")]
+}

@@ -147,3 +147,26 @@ test "the most informative field still comes first if it matters to every kind" 
   expect cases_of(Design.new("Shifts", fields, rules))
     == [("plain", [flag("late1"), flag("late2")]), ("morning", [flag("early1"), flag("early2")])]
 }
+
+fn payment(first_rule: Text) -> Design {
+  fields = [
+    optional("card", "Text"),
+    optional("iban", "Text"),
+    flag("cash"),
+    optional("note", "Text"),
+  ]
+  Design.new("Payment", fields, [first_rule, "if cash then not note"])
+}
+
+test "quotes, parentheses and a count in digits don't change the cases" {
+  design = payment("exactly one of (card, iban, cash)")
+  note = optional("note", "Text")
+  expect cases_of(design) == [
+    ("cash", []),
+    ("card", [required("card", "Text"), note]),
+    ("iban", [required("iban", "Text"), note]),
+  ]
+
+  expect payment("((exactly 1 of (card, 'iban', (cash))))").description.declarations()
+    == design.description.declarations()
+}

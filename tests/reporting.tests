@@ -1,4 +1,4 @@
-import variants { Problem }
+import variants { Design, Problem, flag, required }
 import ./orders { order, order_design }
 
 fn problems(flags: Str, values: Str) -> List<Problem> {
@@ -22,4 +22,12 @@ test "a report gives each bad record's position, and all that's wrong with it" {
   ]
 
   expect order_design().report(existing[..0]).is_empty()
+}
+
+test "a required field is off in a record that lacks it" {
+  design = Design.new("T", [required("id", "Text"), flag("a")], ["a only when id"])
+  expect design.description.variants.is_empty()
+  expect design.problems(order("a", "")).map(problem => "{problem}")
+    == ["has no value for id", `breaks "a only when id"`]
+  expect design.problems(order("", "")) == [Problem.missing_value("id")]
 }
