@@ -11,7 +11,7 @@ pub data Step { name: Text, is_on: Bool, cluster: Set<Text> }
 
 // The first of the clusters has to have all of the condition's fields.
 pub fn next_step(condition: Condition, begun: [Set<Text>]) -> Step {
-  name = next_field(condition, begun)
+  name = most_mentioned_field(condition, begun)
   widest = widest_count(condition)
   if widest == 0 { return Step { name, is_on: true, cluster: Set() } }
 
@@ -22,7 +22,7 @@ pub fn next_step(condition: Condition, begun: [Set<Text>]) -> Step {
 
 // Returns the most mentioned field of the latest cluster that's unfinished. A tie goes by the
 // cluster's order, since the condition's own changes as it's simplified.
-fn next_field(condition: Condition, begun: [Set<Text>]) -> Text {
+fn most_mentioned_field(condition: Condition, begun: [Set<Text>]) -> Text {
   var counts = Map<Text, Int>()
   count_mentions(condition, edit counts)
   cluster = begun.last_where(each => each.any(name => counts.has(name)))

@@ -7,6 +7,7 @@
 //     term   = "not" term | "(" rule ")" | name
 //            | ("at least" | "at most" | "exactly") count "of" "(" rule {"," rule} ")"
 import scan { ParseError, Scanner }
+import ./choices { Choice }
 import ./conditions { Condition, mentions }
 
 const word_bytes = ascii_set_where(c => c.is_letter() or c.is_digit() or c == '_')
@@ -20,9 +21,6 @@ pub spec fn is_about(condition: Condition, fields: Set<Text>) -> Bool {
 // `names` has each field that the text names. The condition may not mention them all, since a count
 // such as "at most 2 of (a, b)" is read as a constant.
 pub data Parsed { condition: Condition, names: Set<Text>, choice: Choice? }
-
-// A whole rule that's "exactly one of" or "at most one of" some fields, which are kinds of record.
-pub data Choice { kinds: List<Text>, can_be_none: Bool }
 
 // A name that isn't in `fields` is refused, or a typo would be a field that's never on.
 pub fn parse(text: Str, fields: Set<Text>) -> Parsed fails ParseError {
@@ -52,7 +50,7 @@ fn choice_in(text: Str, fields: Set<Text>) -> Choice? {
   while input.eat_token(")") {}
   is_whole_rule = token_start(edit input) == text.size
   if not is_whole_rule or parts.any(part => part is not :field(_, true)) { return none }
-  Choice { kinds: names.keys(), can_be_none }
+  Choice { alternatives: names.keys(), can_be_none }
 }
 
 fn parse_rule(edit input: Scanner, fields: Set<Text>, edit names: Set<Text>) -> Condition {

@@ -78,12 +78,12 @@ test names_in {
   "c and not at least 2 of ((a))" => "c a"
 }
 
-fn kinds_in(rule: Str) -> Text {
+fn alternatives_in(rule: Str) -> Text {
   choice = parse(rule, Set.of(abc)).choice else return "no choice"
-  choice.kinds.join(" ") + if choice.can_be_none { " or none" } else { "" }
+  choice.alternatives.join(" ") + if choice.can_be_none { " or none" } else { "" }
 }
 
-test kinds_in {
+test alternatives_in {
   "exactly one of (b, a, c)"                      => "b a c"
   "((exactly 1 of ((a), 'b', a)))\n"              => "a b"
   "at most one of (a, b)"                         => "a b or none"

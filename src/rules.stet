@@ -1,5 +1,6 @@
 // Reads the user's rules, and finds those that can't all hold.
 import scan
+import ./choices { Choice }
 import ./conditions {
   Condition, all_of, can_be_true, is_true, mentions, only_mentioned_fields_matter,
 }
@@ -8,7 +9,7 @@ import ./parser
 import ./simplifying { Settings, given }
 import ./solving { is_possible }
 
-pub data Rule { text: Text, condition: Condition, names: Set<Text>, choice: parser.Choice? }
+pub data Rule { text: Text, condition: Condition, names: Set<Text>, choice: Choice? }
 
 pub data BadRule { text: Text, error: scan.ParseError }
 

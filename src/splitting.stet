@@ -1,7 +1,7 @@
 // Splits a condition into cases. A case fixes some fields, and leaves each of the others free.
+import ./choices { Choice, alternative_before }
 import ./conditions { Condition, is_true, mentions }
-import ./parser { Choice }
-import ./simplifying { Settings, agrees, given, given_one, merged, reduce }
+import ./simplifying { Settings, agrees, given_one, merged, reduce }
 import ./solving { without_field }
 
 pub data SplitOptions {
@@ -39,11 +39,11 @@ pub fn split(condition: Condition, options: SplitOptions) -> List<Settings> fail
   claim if fails error { options.max_cases == error.max_cases }
 
   reduced = reduce(condition)
-  split_on_best_field(reduced.rest, options).map(case => merged(case, reduced.fixed))
+  split_reduced(reduced.rest, options).map(case => merged(case, reduced.fixed))
 }
 
-fn split_on_best_field(condition: Condition, options: SplitOptions) -> List<Settings>
-    fails TooManyCases {
+// Splits a reduced condition on one field, and then splits each side in turn.
+fn split_reduced(condition: Condition, options: SplitOptions) -> List<Settings> fails TooManyCases {
   claim if succeeds { is_split_of(result, condition) }
   claim if fails error { options.max_cases == error.max_cases }
 
@@ -51,7 +51,8 @@ fn split_on_best_field(condition: Condition, options: SplitOptions) -> List<Sett
     return if value { [Settings()] } else { [] }
   }
 
-  name = next_field(condition, options)
+  best = most_informative(condition, options.preferred)
+  name = alternative_before(best, condition, options.choices) else best
 
   // A rule can mention a field that makes no difference here, which then stays an option.
   if without_field(condition, name) is some(simpler) { return split(simpler, options) }
@@ -169,39 +170,6 @@ fn with_setting(take case: Settings, name: Str, is_on: Bool) -> Settings {
 
   case[name] = is_on
   case
-}
-
-// Returns the most informative field, unless there's still a kind that it makes no difference to.
-// That kind would be worked out on both sides of the split, which doubles the time, and may come
-// out in two ways that can't be joined again. So the kinds are split off first, one at a time.
-fn next_field(condition: Condition, options: SplitOptions) -> Text {
-  claim mentions(condition, result)
-
-  best = most_informative(condition, options.preferred)
-  names = condition.names()
-
-  // Those of "exactly one of" come first, since only they can't be free in some other kind.
-  open = options.choices
-    .map(choice => Choice { ..choice, kinds: choice.kinds.filter(kind => names.has(kind)) })
-    .filter(choice => choice.kinds.size > 1)
-    .sorted_by(choice => choice.can_be_none)
-  prove every choice in open {
-    every kind in choice.kinds { names.has(kind) }
-  }
-
-  for choice in open {
-    if choice.kinds.has(best) { break }
-    if is_free_in_a_kind(condition, choice, best) { return open[0].kinds[0] }
-  }
-
-  best
-}
-
-// Says whether a field makes no difference to one of these kinds, or to records that are of none.
-fn is_free_in_a_kind(condition: Condition, choice: Choice, name: Str) -> Bool {
-  all_off = Map.of(choice.kinds, kind => (kind, false))
-  choice.kinds.any(kind => without_field(given_one(condition, kind, true), name) is not none)
-    or (choice.can_be_none and without_field(given(condition, all_off), name) is not none)
 }
 
 // Returns the field whose answer leaves the fewest combinations of the other fields open.
