@@ -6,6 +6,7 @@ import ./descriptions {
 }
 import ./layouts
 import ./naming
+import ./parser { Rule }
 import ./records { Problem, Record, field_problems, is_well_formed, listed }
 import ./rules as ruling { allow_a_record, has_required, is_legal, is_mentioned, is_named, obeys }
 import ./simplifying { agrees }
@@ -41,7 +42,7 @@ pub type Design {
   pub readonly description: Description,
   fields: List<Field>,
   kinds: Map<Text, Kind>,
-  rules: List<ruling.Rule>,
+  rules: List<Rule>,
 }
   // A record obeys the rules exactly when it has what's fixed, and belongs to a case of each
   // variant.
@@ -207,7 +208,7 @@ fn kinds_of(fields: [Field]) -> Map<Text, Kind> fails DesignError {
 }
 
 // Says that each name is that of a field that's required, or that a rule mentions.
-spec fn can_follow(split_on: [Text], kinds: Map<Text, Kind>, rules: [ruling.Rule]) -> Bool {
+spec fn can_follow(split_on: [Text], kinds: Map<Text, Kind>, rules: [Rule]) -> Bool {
   every name in split_on {
     kinds.has(name) and (kinds.get(name) is some(:required) or is_named(rules, name))
   }
@@ -218,7 +219,7 @@ fn fields_to_split(
   split_on: [Text],
   all_names: [Text],
   kinds: Map<Text, Kind>,
-  rules: [ruling.Rule],
+  rules: [Rule],
 ) -> List<Text> fails DesignError {
   claim succeeds == can_follow(split_on, kinds, rules)
   claim if fails { fails :unknown_split(_) | :unmentioned_split(_) }
@@ -237,7 +238,7 @@ fn fields_to_split(
   // The names are sorted so that the list's order can't change which one is refused.
   for name in split_on.sorted() {
     kind = kinds.get(name) else fail :unknown_split(name)
-    if kind is not :required and not rules.any(rule => rule.names.has(name)) {
+    if kind is not :required and not rules.any(rule => rule.mentioned.has(name)) {
       fail :unmentioned_split(name)
     }
   }

@@ -12,88 +12,90 @@ import ./conditions { Condition, mentions }
 
 const word_bytes = ascii_set_where(c => c.is_letter() or c.is_digit() or c == '_')
 
+// A rule as it was read. It mentions each field that its text names. Its condition may not have
+// them all, since a count such as "at most 2 of (a, b)" is read as a constant.
+pub data Rule { text: Text, condition: Condition, mentioned: Set<Text>, choice: Choice? }
+
+// A rule, or a piece of one. Only its words can say whether it's a choice, since "not (a and b)"
+// has the same condition as "at most one of (a, b)". Any word around a choice makes it no choice.
+type Clause { condition: Condition, choice: Choice? = none }
+
 pub spec fn is_about(condition: Condition, fields: Set<Text>) -> Bool {
   every name: Text {
     if mentions(condition, name) { fields.has(name) }
   }
 }
 
-// `names` has each field that the text names. The condition may not mention them all, since a count
-// such as "at most 2 of (a, b)" is read as a constant.
-pub data Parsed { condition: Condition, names: Set<Text>, choice: Choice? }
-
 // A name that isn't in `fields` is refused, or a typo would be a field that's never on.
-pub fn parse(text: Str, fields: Set<Text>) -> Parsed fails ParseError {
-  claim if succeeds { is_about(result.condition, fields) }
+pub fn parse(text: Str, fields: Set<Text>) -> Rule fails ParseError {
+  claim if succeeds { result.text == text and is_about(result.condition, fields) }
 
   var input = scan.new(text), names = Set<Text>()
   {
-    condition = parse_rule(edit input, fields, edit names)
+    Clause { condition, choice } = parse_rule(edit input, fields, edit names)
     input.expect_end()
-    Parsed { condition, names, choice: choice_in(text, fields) }
+    Rule { text, condition, mentioned: names, choice }
   } catch TooDeep(_) {
     fail input.error("the rule is nested too deeply")
   }
 }
 
-// This goes by the rule's words, since other rules can have the same condition. "not (a and b)" has
-// that of "at most one of (a, b)".
-fn choice_in(text: Str, fields: Set<Text>) -> Choice? {
-  var input = scan.new(text), names = Set<Text>()
-  while input.eat_token("(") {}
-  can_be_none = eat_phrase(edit input, "at most")
-  if not (can_be_none or eat_phrase(edit input, "exactly")) or parse_count(edit input) != 1 {
-    return none
-  }
-
-  parts = parse_list(edit input, fields, edit names)
-  while input.eat_token(")") {}
-  is_whole_rule = token_start(edit input) == text.size
-  if not is_whole_rule or parts.any(part => part is not :field(_, true)) { return none }
-  Choice { alternatives: names.keys(), can_be_none }
-}
-
-fn parse_rule(edit input: Scanner, fields: Set<Text>, edit names: Set<Text>) -> Condition {
-  claim if succeeds { is_about(result, fields) }
+fn parse_rule(edit input: Scanner, fields: Set<Text>, edit names: Set<Text>) -> Clause {
+  claim if succeeds { is_about(result.condition, fields) }
 
   if eat_phrase(edit input, "if") {
     premise = parse_either(edit input, fields, edit names)
     expect_word(edit input, "then")
-    return conditions.implies(premise, parse_either(edit input, fields, edit names))
+    consequence = parse_either(edit input, fields, edit names)
+    return Clause { condition: conditions.implies(premise.condition, consequence.condition) }
   }
 
   left = parse_either(edit input, fields, edit names)
   if eat_phrase(edit input, "exactly when") {
-    conditions.equivalent(left, parse_either(edit input, fields, edit names))
+    right = parse_either(edit input, fields, edit names)
+    Clause { condition: conditions.equivalent(left.condition, right.condition) }
   } else if eat_phrase(edit input, "only when") {
-    conditions.implies(left, parse_either(edit input, fields, edit names))
+    right = parse_either(edit input, fields, edit names)
+    Clause { condition: conditions.implies(left.condition, right.condition) }
   } else {
     left
   }
 }
 
-fn parse_either(edit input: Scanner, fields: Set<Text>, edit names: Set<Text>) -> Condition {
-  claim if succeeds { is_about(result, fields) }
+fn parse_either(edit input: Scanner, fields: Set<Text>, edit names: Set<Text>) -> Clause {
+  claim if succeeds { is_about(result.condition, fields) }
 
-  var parts: List<Condition> = [parse_both(edit input, fields, edit names)]
-  while eat_phrase(edit input, "or") { parts.push(parse_both(edit input, fields, edit names)) }
-  conditions.any_of(parts)
+  first = parse_both(edit input, fields, edit names)
+  if not eat_phrase(edit input, "or") { return first }
+
+  var parts: List<Condition> = [first.condition]
+  loop {
+    parts.push(parse_both(edit input, fields, edit names).condition)
+    if not eat_phrase(edit input, "or") { return Clause { condition: conditions.any_of(parts) } }
+  }
 }
 
-fn parse_both(edit input: Scanner, fields: Set<Text>, edit names: Set<Text>) -> Condition {
-  claim if succeeds { is_about(result, fields) }
+fn parse_both(edit input: Scanner, fields: Set<Text>, edit names: Set<Text>) -> Clause {
+  claim if succeeds { is_about(result.condition, fields) }
 
-  var parts: List<Condition> = [parse_term(edit input, fields, edit names)]
-  while eat_phrase(edit input, "and") { parts.push(parse_term(edit input, fields, edit names)) }
-  conditions.all_of(parts)
+  first = parse_term(edit input, fields, edit names)
+  if not eat_phrase(edit input, "and") { return first }
+
+  var parts: List<Condition> = [first.condition]
+  loop {
+    parts.push(parse_term(edit input, fields, edit names).condition)
+    if not eat_phrase(edit input, "and") { return Clause { condition: conditions.all_of(parts) } }
+  }
 }
 
-fn parse_term(edit input: Scanner, fields: Set<Text>, edit names: Set<Text>) -> Condition {
+fn parse_term(edit input: Scanner, fields: Set<Text>, edit names: Set<Text>) -> Clause {
   max_depth 500  // This keeps the parser, and all that walks a condition, within the stack.
 
-  claim if succeeds { is_about(result, fields) }
+  claim if succeeds { is_about(result.condition, fields) }
 
-  if eat_phrase(edit input, "not") { return parse_term(edit input, fields, edit names).negated() }
+  if eat_phrase(edit input, "not") {
+    return Clause { condition: parse_term(edit input, fields, edit names).condition.negated() }
+  }
 
   if input.eat_token("(") {
     inner = parse_rule(edit input, fields, edit names)
@@ -101,15 +103,41 @@ fn parse_term(edit input: Scanner, fields: Set<Text>, edit names: Set<Text>) -> 
     return inner
   }
 
-  if eat_phrase(edit input, "at least") {
-    conditions.at_least(parse_count(edit input), parse_list(edit input, fields, edit names))
-  } else if eat_phrase(edit input, "at most") {
-    conditions.at_most(parse_count(edit input), parse_list(edit input, fields, edit names))
-  } else if eat_phrase(edit input, "exactly") {
-    conditions.exactly(parse_count(edit input), parse_list(edit input, fields, edit names))
-  } else {
-    :field(parse_name(edit input, fields, edit names), true)
+  bound = eat_bound(edit input)
+    else return Clause { condition: :field(parse_name(edit input, fields, edit names), true) }
+  counted(bound, parse_count(edit input), parse_list(edit input, fields, edit names))
+}
+
+type Bound = at_least | at_most | exactly
+
+fn eat_bound(edit input: Scanner) -> Bound? {
+  if eat_phrase(edit input, "at least") { return :at_least }
+  if eat_phrase(edit input, "at most") { return :at_most }
+  if eat_phrase(edit input, "exactly") { return :exactly }
+  none
+}
+
+fn counted(bound: Bound, count: Size, take parts: List<Condition>) -> Clause {
+  choice = choice_of(bound, count, parts)
+  condition = match bound {
+    :at_least => conditions.at_least(count, parts)
+    :at_most => conditions.at_most(count, parts)
+    :exactly => conditions.exactly(count, parts)
   }
+
+  Clause { condition, choice }
+}
+
+fn choice_of(bound: Bound, count: Size, parts: [Condition]) -> Choice? {
+  if bound is :at_least or count != 1 { return none }
+
+  var alternatives = Set<Text>()
+  for part in parts {
+    :field(name, true) = part else return none
+    alternatives.add(name)
+  }
+
+  Choice { alternatives: alternatives.keys(), can_be_none: bound is :at_most }
 }
 
 fn parse_count(edit input: Scanner) -> Size {
@@ -130,8 +158,11 @@ fn parse_list(edit input: Scanner, fields: Set<Text>, edit names: Set<Text>) -> 
 
   expect_word(edit input, "of")
   input.expect_token("(")
-  var parts: List<Condition> = [parse_rule(edit input, fields, edit names)]
-  while input.eat_token(",") { parts.push(parse_rule(edit input, fields, edit names)) }
+  var parts: List<Condition> = [parse_rule(edit input, fields, edit names).condition]
+  while input.eat_token(",") {
+    parts.push(parse_rule(edit input, fields, edit names).condition)
+  }
+
   input.expect_token(")")
   parts
 }

@@ -68,7 +68,7 @@ test "deep nesting is read until it would threaten the stack" {
   expect complaint(each("(", "not ").repeat(100_000)).ends_with("the rule is nested too deeply")
 }
 
-fn names_in(rule: Str) -> Text { parse(rule, Set.of(abc)).names.keys().join(" ") }
+fn names_in(rule: Str) -> Text { parse(rule, Set.of(abc)).mentioned.keys().join(" ") }
 
 // A name counts even where it makes no difference.
 test names_in {

@@ -1,15 +1,12 @@
 // Reads the user's rules, and finds those that can't all hold.
 import scan
-import ./choices { Choice }
 import ./conditions {
   Condition, all_of, can_be_true, is_true, mentions, only_mentioned_fields_matter,
 }
 import ./descriptions { Kind }
-import ./parser
+import ./parser { Rule }
 import ./simplifying { Settings, given }
 import ./solving { is_possible }
-
-pub data Rule { text: Text, condition: Condition, names: Set<Text>, choice: Choice? }
 
 pub data BadRule { text: Text, error: scan.ParseError }
 
@@ -23,7 +20,7 @@ pub spec fn is_mentioned(rules: [Rule], name: Text) -> Bool {
 
 // Says that a rule's text has this name, even if reading it left the field out of its condition.
 pub spec fn is_named(rules: [Rule], name: Text) -> Bool {
-  any rule in rules { rule.names.has(name) }
+  any rule in rules { rule.mentioned.has(name) }
 }
 
 pub spec fn has_required(kinds: Map<Text, Kind>, on: SpecSet<Text>) -> Bool {
@@ -62,10 +59,7 @@ pub fn parse_rules(texts: [Text], kinds: Map<Text, Kind>) -> List<Rule> fails Ba
   claim if succeeds { are_about(result, kinds) }
 
   names = Set.of(kinds.keys())
-  texts.map(text => {
-    parsed = parser.parse(text, names) catch error { fail BadRule { text, error } }
-    Rule { text, condition: parsed.condition, names: parsed.names, choice: parsed.choice }
-  })
+  texts.map(text => parser.parse(text, names) catch error { fail BadRule { text, error } })
 }
 
 // Returns all the rules as one condition on the flags and optional fields.

@@ -5,7 +5,8 @@
 import ./conditions { Condition }
 import ./descriptions { Case, Description, Field, Kind, Variant, optional_of }
 import ./naming
-import ./rules { Rule }
+import ./parser { Rule }
+import ./rules
 import ./simplifying { Settings }
 
 // The types that the text declares or converts between.
