@@ -8,7 +8,9 @@ import ./layouts
 import ./naming
 import ./parser { Rule }
 import ./records { Problem, Record, field_problems, is_well_formed, listed }
-import ./rules as ruling { allow_a_record, has_required, is_legal, is_mentioned, is_named, obeys }
+import ./rules as ruling {
+  allow_a_record, has_required, is_in_a_condition, is_legal, is_mentioned, obeys,
+}
 import ./simplifying { agrees }
 import ./splitting
 import ./writing
@@ -60,7 +62,7 @@ pub type Design {
   // A field that no rule mentions never causes a split.
   claim every variant in @description.variants {
     every name: Text {
-      if decides(variant.cases, name) { is_mentioned(@rules, name) or is_named(@rules, name) }
+      if decides(variant.cases, name) { is_mentioned(@rules, name) }
     }
   }
   claim is_unambiguous(@description) and suits(@description, @kinds)
@@ -114,8 +116,15 @@ pub fn Design.new(
   // A field that no rule mentions is shared by all the cases, just as it was declared.
   claim if succeeds {
     every field in fields {
-      is_mentioned(result.rules, field.name)
-        or (split_on.has(field.name) and is_named(result.rules, field.name))
+      is_mentioned(result.rules, field.name) or result.description.shared.has(field)
+    }
+  }
+
+  // So is one that's only in counts that are always true or never, unless it's listed.
+  claim if succeeds {
+    every field in fields {
+      is_in_a_condition(result.rules, field.name)
+        or split_on.has(field.name)
         or result.description.shared.has(field)
     }
   }
@@ -210,7 +219,7 @@ fn kinds_of(fields: [Field]) -> Map<Text, Kind> fails DesignError {
 // Says that each name is that of a field that's required, or that a rule mentions.
 spec fn can_follow(split_on: [Text], kinds: Map<Text, Kind>, rules: [Rule]) -> Bool {
   every name in split_on {
-    kinds.has(name) and (kinds.get(name) is some(:required) or is_named(rules, name))
+    kinds.has(name) and (kinds.get(name) is some(:required) or is_mentioned(rules, name))
   }
 }
 

@@ -14,34 +14,47 @@ const word_bytes = ascii_set_where(c => c.is_letter() or c.is_digit() or c == '_
 
 // A rule as it was read. It mentions each field that its text names. Its condition may not have
 // them all, since a count such as "at most 2 of (a, b)" is read as a constant.
-pub data Rule { text: Text, condition: Condition, mentioned: Set<Text>, choice: Choice? }
+pub type Rule {
+  pub readonly text: Text,
+  pub readonly mentioned: Set<Text>,
+  pub readonly condition: Condition,
+  pub readonly choice: Choice?,
+}
+  claim is_about(@condition, @mentioned)
 
 // A rule, or a piece of one. Only its words can say whether it's a choice, since "not (a and b)"
 // has the same condition as "at most one of (a, b)". Any word around a choice makes it no choice.
 type Clause { condition: Condition, choice: Choice? = none }
 
-pub spec fn is_about(condition: Condition, fields: Set<Text>) -> Bool {
+spec fn is_about(condition: Condition, fields: Set<Text>) -> Bool {
   every name: Text {
     if mentions(condition, name) { fields.has(name) }
   }
 }
 
+// Says that the names have only grown, and only by known fields.
+spec fn have_grown(before: Set<Text>, names: Set<Text>, fields: Set<Text>) -> Bool {
+  names.has_all(before) and every name in names { before.has(name) or fields.has(name) }
+}
+
 // A name that isn't in `fields` is refused, or a typo would be a field that's never on.
 pub fn parse(text: Str, fields: Set<Text>) -> Rule fails ParseError {
-  claim if succeeds { result.text == text and is_about(result.condition, fields) }
+  claim if succeeds { result.text == text and fields.has_all(result.mentioned) }
 
   var input = scan.new(text), names = Set<Text>()
   {
     Clause { condition, choice } = parse_rule(edit input, fields, edit names)
     input.expect_end()
-    Rule { text, condition, mentioned: names, choice }
+    Rule { text, mentioned: names, condition, choice }
   } catch TooDeep(_) {
     fail input.error("the rule is nested too deeply")
   }
 }
 
 fn parse_rule(edit input: Scanner, fields: Set<Text>, edit names: Set<Text>) -> Clause {
-  claim if succeeds { is_about(result.condition, fields) }
+  claim if succeeds {
+    is_about(result.condition, names) and have_grown(old names, names, fields)
+  }
 
   if eat_phrase(edit input, "if") {
     premise = parse_either(edit input, fields, edit names)
@@ -63,7 +76,9 @@ fn parse_rule(edit input: Scanner, fields: Set<Text>, edit names: Set<Text>) -> 
 }
 
 fn parse_either(edit input: Scanner, fields: Set<Text>, edit names: Set<Text>) -> Clause {
-  claim if succeeds { is_about(result.condition, fields) }
+  claim if succeeds {
+    is_about(result.condition, names) and have_grown(old names, names, fields)
+  }
 
   first = parse_both(edit input, fields, edit names)
   if not eat_phrase(edit input, "or") { return first }
@@ -76,7 +91,9 @@ fn parse_either(edit input: Scanner, fields: Set<Text>, edit names: Set<Text>) -
 }
 
 fn parse_both(edit input: Scanner, fields: Set<Text>, edit names: Set<Text>) -> Clause {
-  claim if succeeds { is_about(result.condition, fields) }
+  claim if succeeds {
+    is_about(result.condition, names) and have_grown(old names, names, fields)
+  }
 
   first = parse_term(edit input, fields, edit names)
   if not eat_phrase(edit input, "and") { return first }
@@ -91,7 +108,9 @@ fn parse_both(edit input: Scanner, fields: Set<Text>, edit names: Set<Text>) -> 
 fn parse_term(edit input: Scanner, fields: Set<Text>, edit names: Set<Text>) -> Clause {
   max_depth 500  // This keeps the parser, and all that walks a condition, within the stack.
 
-  claim if succeeds { is_about(result.condition, fields) }
+  claim if succeeds {
+    is_about(result.condition, names) and have_grown(old names, names, fields)
+  }
 
   if eat_phrase(edit input, "not") {
     return Clause { condition: parse_term(edit input, fields, edit names).condition.negated() }
@@ -153,7 +172,7 @@ fn parse_count(edit input: Scanner) -> Size {
 
 fn parse_list(edit input: Scanner, fields: Set<Text>, edit names: Set<Text>) -> List<Condition> {
   claim if succeeds {
-    every part in result { is_about(part, fields) }
+    have_grown(old names, names, fields) and every part in result { is_about(part, names) }
   }
 
   expect_word(edit input, "of")

@@ -1,8 +1,6 @@
 // Reads the user's rules, and finds those that can't all hold.
 import scan
-import ./conditions {
-  Condition, all_of, can_be_true, is_true, mentions, only_mentioned_fields_matter,
-}
+import ./conditions { Condition, all_of, is_true, mentions, only_mentioned_fields_matter }
 import ./descriptions { Kind }
 import ./parser { Rule }
 import ./simplifying { Settings, given }
@@ -14,13 +12,14 @@ pub spec fn obeys(rules: [Rule], on: SpecSet<Text>) -> Bool {
   every rule in rules { is_true(rule.condition, on) }
 }
 
+// Says that a rule's text has this field's name.
 pub spec fn is_mentioned(rules: [Rule], name: Text) -> Bool {
-  any rule in rules { mentions(rule.condition, name) }
+  any rule in rules { rule.mentioned.has(name) }
 }
 
-// Says that a rule's text has this name, even if reading it left the field out of its condition.
-pub spec fn is_named(rules: [Rule], name: Text) -> Bool {
-  any rule in rules { rule.mentioned.has(name) }
+// Says that the rules mention this field, and not just in a count that's read as a constant.
+pub spec fn is_in_a_condition(rules: [Rule], name: Text) -> Bool {
+  any rule in rules { mentions(rule.condition, name) }
 }
 
 pub spec fn has_required(kinds: Map<Text, Kind>, on: SpecSet<Text>) -> Bool {
@@ -70,7 +69,7 @@ pub fn combined(rules: [Rule], kinds: Map<Text, Kind>) -> Condition {
 
   claim every name: Text {
     if mentions(result, name) {
-      is_mentioned(rules, name) and kinds.get(name) is not some(:required)
+      is_in_a_condition(rules, name) and kinds.get(name) is not some(:required)
     }
   }
 
