@@ -2,7 +2,7 @@
 import ./layouts { Layout, is_in_a_variant }
 import ./naming
 import ./simplifying { Settings, agrees }
-import ./splitting { always_decide, match_count, splits_on }
+import ./splitting { always_decide, is_split_on, match_count, splits_on }
 
 pub type Kind = flag | optional | required
 
@@ -181,7 +181,7 @@ internal fn describe(
     layout.fixed.has(field.name) or is_in_a_variant(layout, field.name) or result.shared.has(field)
   }
 
-  unsplit = fields.filter(field => not layout.variants.any(cases => is_split(field, cases)))
+  unsplit = fields.filter(field => not layout.variants.any(cases => is_split_on(cases, field.name)))
   prove every each: Text {
     kind_in(unsplit, each) == if is_in_a_variant(layout, each) { none } else { kinds.get(each) }
   }
@@ -191,7 +191,7 @@ internal fn describe(
   var taken_types = fields.flat_map(field => naming.type_words(field.type_name))
   var variants = List<Variant>()
   for cases in layout.variants {
-    own_fields = fields.filter(field => is_split(field, cases))
+    own_fields = fields_of(cases, fields)
     wanted = if layout.variants.size == 1 { "state" } else { "{flags_first(own_fields)[0]}_state" }
     type_name = naming.unused(name + naming.pascal_case(wanted), taken_types)
     taken_types.push(type_name)
@@ -211,7 +211,10 @@ internal fn describe(
   description
 }
 
-fn is_split(field: Field, cases: [Settings]) -> Bool { cases.any(case => case.has(field.name)) }
+// Returns the fields that these cases are split on, which are their variant's own.
+pub fn fields_of(cases: [Settings], fields: [Field]) -> List<Field> {
+  fields.filter(field => is_split_on(cases, field.name))
+}
 
 fn describe_cases(
   fields: [Field],

@@ -4,7 +4,7 @@ import ./simplifying { Settings, agrees, given }
 import ./solving { constant_fields, independent_groups, untied }
 import ./splitting {
   SplitOptions, TooManyCases, always_decide, match_count, split, split_on_field, splits_on,
-  would_exceed,
+  would_exceed, is_split_on,
 }
 
 pub data Layout { fixed: Settings, variants: List<List<Settings>> }
@@ -31,22 +31,22 @@ pub spec fn share_no_field(variants: [List<Settings>]) -> Bool {
   }
 }
 
+// Says that no record has two cases of a variant, and that a field is decided in at most one place.
+pub spec fn has_no_overlap(layout: Layout) -> Bool {
+  (every cases in layout.variants { never_overlap(cases) })
+    and share_no_field(layout.variants)
+    and every name, _ in layout.fixed { not is_in_a_variant(layout, name) }
+}
+
 pub fn lay_out(condition: Condition, options: SplitOptions) -> Layout fails TooManyCases {
   claim if fails error { options.max_cases == error.max_cases }
   claim if succeeds {
     every on: SpecSet<Text> { fits(result, on) == is_true(condition, on) }
   }
 
-  claim if succeeds {
-    every cases in result.variants { never_overlap(cases) }
-  }
+  claim if succeeds { has_no_overlap(result) }
 
-  // A field is decided in at most one place, and only if the condition mentions it.
-  claim if succeeds { share_no_field(result.variants) }
-  claim if succeeds {
-    every name, _ in result.fixed { not is_in_a_variant(result, name) }
-  }
-
+  // A field is only decided if the condition mentions it.
   claim if succeeds {
     every name: Text {
       if result.fixed.has(name) or is_in_a_variant(result, name) { mentions(condition, name) }
@@ -82,13 +82,6 @@ pub fn lay_out(condition: Condition, options: SplitOptions) -> Layout fails TooM
   Layout { fixed, variants }
 }
 
-// Says that no record has two cases of a variant, and that a field is decided in at most one place.
-spec fn is_tidy(layout: Layout) -> Bool {
-  (every cases in layout.variants { never_overlap(cases) })
-    and share_no_field(layout.variants)
-    and every name, _ in layout.fixed { not is_in_a_variant(layout, name) }
-}
-
 // Says that two layouts hold the same records and fix the same fields.
 spec fn hold_the_same(first: Layout, second: Layout) -> Bool {
   identical(first.fixed, second.fixed)
@@ -100,7 +93,7 @@ pub fn split_further(layout: Layout, names: [Text], options: SplitOptions) -> La
     fails TooManyCases {
   claim if fails error { options.max_cases == error.max_cases }
   claim if succeeds { hold_the_same(result, layout) }
-  claim if succeeds and is_tidy(layout) { is_tidy(result) }
+  claim if succeeds and has_no_overlap(layout) { has_no_overlap(result) }
   claim if succeeds {
     every name: Text {
       is_in_a_variant(result, name)
@@ -132,7 +125,7 @@ pub fn split_further(layout: Layout, names: [Text], options: SplitOptions) -> La
 // A field that's free in every record depends on no other, so it gets a variant of its own.
 fn with_variants_for(layout: Layout, names: [Text]) -> Layout {
   claim hold_the_same(result, layout)
-  claim if is_tidy(layout) { is_tidy(result) }
+  claim if has_no_overlap(layout) { has_no_overlap(result) }
   claim every name: Text {
     is_in_a_variant(result, name)
       == (is_in_a_variant(layout, name) or (names.has(name) and not layout.fixed.has(name)))
@@ -141,13 +134,13 @@ fn with_variants_for(layout: Layout, names: [Text]) -> Layout {
   var wider = layout
   for at, name in names {
     invariant hold_the_same(wider, layout)
-    invariant if is_tidy(layout) { is_tidy(wider) }
+    invariant if has_no_overlap(layout) { has_no_overlap(wider) }
     invariant every each: Text {
       is_in_a_variant(wider, each)
         == (is_in_a_variant(layout, each) or (names[..at].has(each) and not layout.fixed.has(each)))
     }
 
-    if not wider.fixed.has(name) and not wider.variants.any(cases => is_split(cases, name)) {
+    if not wider.fixed.has(name) and not wider.variants.any(cases => is_split_on(cases, name)) {
       wider.variants.push(split_on_field([Settings()], name))
     }
   }
@@ -155,14 +148,12 @@ fn with_variants_for(layout: Layout, names: [Text]) -> Layout {
   wider
 }
 
-fn is_split(cases: [Settings], name: Str) -> Bool { cases.any(case => case.has(name)) }
-
 fn own_names(cases: [Settings], names: [Text]) -> List<Text> {
   claim every name: Text {
     result.has(name) == (names.has(name) and splits_on(cases, name))
   }
 
-  names.filter(name => is_split(cases, name))
+  names.filter(name => is_split_on(cases, name))
 }
 
 // Splits a variant on each of these fields that belongs to it.
@@ -204,7 +195,7 @@ fn unrelated_groups(condition: Condition) -> List<Condition> {
 }
 
 fn first_position(cases: [Settings], preferred: [Text]) -> Int {
-  preferred.find_where(name => is_split(cases, name)) else preferred.size
+  preferred.find_where(name => is_split_on(cases, name)) else preferred.size
 }
 
 fn simplest_first(take cases: List<Settings>) -> List<Settings> {

@@ -20,6 +20,9 @@ pub spec fn splits_on(cases: [Settings], name: Text) -> Bool {
   any case in cases { case.has(name) }
 }
 
+// The same as `splits_on`, for code.
+pub fn is_split_on(cases: [Settings], name: Str) -> Bool { cases.any(case => case.has(name)) }
+
 pub spec fn always_decide(cases: [Settings], name: Text) -> Bool {
   every case in cases { case.has(name) }
 }

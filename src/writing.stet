@@ -12,7 +12,12 @@ import ./simplifying { Settings }
 // The types that the text declares or converts between.
 type Names { old: Text, new: Text, converter: Text, illegal: Text, misfit: Text }
 
-type Writer { names: Names, fields: [Field], kinds: read Map<Text, Kind> }
+type Writer {
+  names: Names,
+  fields: [Field],
+  kinds: read Map<Text, Kind>,
+  own_fields: Map<Text, List<Field>>,  // By the variant's name.
+}
 
 // `fields` has all of the old record's, even those that the description no longer stores.
 pub fn converters(
@@ -22,7 +27,17 @@ pub fn converters(
   kinds: Map<Text, Kind>,
   rules: [Rule],
 ) -> Text {
-  writer = Writer { names: choose_names(old_type, description.name, fields), fields, kinds }
+  own_fields = Map.of(description.variants, variant => {
+    (variant.name, descriptions.fields_of(variant.cases.map(case => case.fixed), fields))
+  })
+
+  writer = Writer {
+    names: choose_names(old_type, description.name, fields),
+    fields,
+    kinds,
+    own_fields,
+  }
+
   [
     writer.types(),
     writer.to_new(description),
@@ -117,13 +132,9 @@ fn Writer.to_new(self, description: Description) -> Text {
 // that again.
 fn Writer.refusal(self) -> Text { "fail illegal{@names.new}" }
 
-fn Writer.fields_of(self, variant: Variant) -> List<Field> {
-  @fields.filter(field => variant.cases.any(case => case.fixed.has(field.name)))
-}
-
 // Writes the new record's field for a variant, as a match with an arm for each case.
 fn Writer.choose_case(self, variant: Variant) -> List<Text> {
-  fields = @fields_of(variant)
+  fields = @own_fields[variant.name]
   subjects = fields.map(field => "take {@old_local(field.name)}")
   arms = variant.cases.map(case => {
     "({fields.map(field => @old_form(field, case.fixed)).join(", ")}) => {@new_form(variant, case)}"
@@ -175,18 +186,19 @@ fn Writer.restored(self, field: Field, description: Description) -> Text {
 
 // Writes a local for each of a variant's old fields, and a match that sets those that aren't off.
 fn Writer.restore_case(self, variant: Variant) -> List<Text> {
-  fields = @fields_of(variant)
+  fields = @own_fields[variant.name]
   locals = fields.map(field => {
     start = if field.kind is :flag { " = false" } else { ": {optional_of(field.type_name)} = none" }
     "var {@old_local(field.name)}{start}"
   })
 
   arms = variant.cases.flat_map(case => {
-    not_off = fields.filter(field => case.fixed.get(field.name) != false)
-    block(
-      "{@new_form(variant, case)} =>",
-      not_off.map(field => "{@old_local(field.name)} = {@old_form(field, case.fixed)}"),
-    )
+    assignments = fields.filter_map(field => {
+      if case.fixed.get(field.name) == false { return none }
+      "{@old_local(field.name)} = {@old_form(field, case.fixed)}"
+    })
+
+    block("{@new_form(variant, case)} =>", assignments)
   })
 
   locals + block("match take {@new_local(variant.name)}", arms)
