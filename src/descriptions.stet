@@ -100,14 +100,6 @@ spec fn cases_list_what_remains(cases: [Case], kinds: Map<Text, Kind>) -> Bool {
   }
 }
 
-// Says that the new type has this field nowhere as a Bool or an optional.
-pub spec fn is_never_free(description: Description, name: Text) -> Bool {
-  kind_in(description.shared, name) is none | some(:required)
-    and every variant in description.variants {
-      every case in variant.cases { kind_in(case.fields, name) is none | some(:required) }
-    }
-}
-
 // Says that each list has some of the old fields, once each, and with the types that they had.
 pub spec fn keeps_types(description: Description, fields: [Field]) -> Bool {
   come_from(description.shared, fields) and every variant in description.variants {

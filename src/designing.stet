@@ -1,8 +1,8 @@
 // A Design, and all the calls that users make on one.
 import ./converting { InvalidValue, Value, is_described, is_unambiguous, stands_for, suits }
 import ./descriptions {
-  Case, Description, Field, Kind, case_count, decides, have_kinds, have_no_repeats, is_never_free,
-  keeps_types, lists_what_remains,
+  Case, Description, Field, Kind, case_count, decides, have_kinds, have_no_repeats, keeps_types,
+  lists_what_remains,
 }
 import ./layouts
 import ./naming
@@ -12,6 +12,7 @@ import ./rules as ruling {
   allow_a_record, has_required, is_in_a_condition, is_legal, is_mentioned, obeys,
 }
 import ./simplifying { agrees }
+import ./split_on { can_follow, fields_to_split, is_never_free, split_further }
 import ./splitting
 import ./writing
 
@@ -183,7 +184,7 @@ pub fn Design.new(
 
   wanted = fields_to_split(split_on, options.preferred, kinds, parsed)
   layout = {
-    layouts.split_further(layouts.lay_out(ruling.combined(parsed, kinds), options), wanted, options)
+    split_further(layouts.lay_out(ruling.combined(parsed, kinds), options), wanted, options)
   } catch e {
     fail :too_many_cases(e.max_cases)
   }
@@ -214,45 +215,6 @@ fn kinds_of(fields: [Field]) -> Map<Text, Kind> fails DesignError {
   }
 
   kinds
-}
-
-// Says that each name is that of a field that's required, or that a rule mentions.
-spec fn can_follow(split_on: [Text], kinds: Map<Text, Kind>, rules: [Rule]) -> Bool {
-  every name in split_on {
-    kinds.has(name) and (kinds.get(name) is some(:required) or is_mentioned(rules, name))
-  }
-}
-
-// Returns the listed fields that aren't required, once each, and in the order of `all_names`.
-fn fields_to_split(
-  split_on: [Text],
-  all_names: [Text],
-  kinds: Map<Text, Kind>,
-  rules: [Rule],
-) -> List<Text> fails DesignError {
-  claim succeeds == can_follow(split_on, kinds, rules)
-  claim if fails { fails :unknown_split(_) | :unmentioned_split(_) }
-  claim if fails :unknown_split(name) { split_on.has(name) and not kinds.has(name) }
-  claim if fails :unmentioned_split(name) {
-    split_on.has(name) and kinds.has(name) and not can_follow([name], kinds, rules)
-  }
-
-  claim if succeeds {
-    every name: Text {
-      result.has(name)
-        == (all_names.has(name) and split_on.has(name) and kinds.get(name) is not some(:required))
-    }
-  }
-
-  // The names are sorted so that the list's order can't change which one is refused.
-  for name in split_on.sorted() {
-    kind = kinds.get(name) else fail :unknown_split(name)
-    if kind is not :required and not rules.any(rule => rule.mentioned.has(name)) {
-      fail :unmentioned_split(name)
-    }
-  }
-
-  all_names.filter(name => split_on.has(name) and kinds.get(name) is not some(:required))
 }
 
 // Returns all that's wrong with an old record, which is nothing if it's legal.

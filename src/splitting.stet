@@ -118,49 +118,7 @@ fn combine(
   cases + off_cases.map(case => with_setting(case, name, false))
 }
 
-// Replaces each case that leaves this field free by one with it on, and one with it off.
-pub fn split_on_field(cases: [Settings], name: Str) -> List<Settings> {
-  claim every on: SpecSet<Text> { match_count(result, on) == match_count(cases, on) }
-  claim always_decide(result, name)
-  claim every other: Text {
-    splits_on(result, other) == (splits_on(cases, other) or (other == name and cases.size > 0))
-  }
-
-  claim every other: Text {
-    if always_decide(cases, other) { always_decide(result, other) }
-  }
-
-  var finer = List<Settings>()
-  for at, case in cases {
-    invariant every on: SpecSet<Text> { match_count(finer, on) == match_count(cases[..at], on) }
-    invariant every other: Text {
-      splits_on(finer, other) == (splits_on(cases[..at], other) or (other == name and at > 0))
-    }
-
-    if case.has(name) {
-      finer.push(case)
-    } else {
-      finer.push(with_setting(case, name, true))
-      finer.push(with_setting(case, name, false))
-    }
-  }
-
-  finer
-}
-
-// Says whether splitting on all these fields would give too many cases, without making any.
-pub fn would_exceed(cases: [Settings], names: [Text], max_cases: Int) -> Bool {
-  var room = max_cases
-  for case in cases {
-    needed = Int(2).checked_pow(names.count(name => not case.has(name))) else return true
-    if needed > room { return true }
-    room -= needed
-  }
-
-  false
-}
-
-fn with_setting(take case: Settings, name: Str, is_on: Bool) -> Settings {
+pub fn with_setting(take case: Settings, name: Str, is_on: Bool) -> Settings {
   claim if not (old case).has(name) {
     every on: SpecSet<Text> {
       agrees(result, on) == (agrees(old case, on) and on.has(name) == is_on)
