@@ -7,12 +7,14 @@ import ./src/converting
 import ./src/descriptions
 import ./src/designing
 import ./src/records
+import ./src/refusals
+import ./src/writing
 
 pub type Design = designing.Design
-pub type DesignError = designing.DesignError
-pub type Misfit = designing.Misfit
-pub type IllegalRecord = designing.IllegalRecord
-pub type BadOldType = designing.BadOldType
+pub type DesignError = refusals.DesignError
+pub type Misfit = records.Misfit
+pub type IllegalRecord = records.IllegalRecord
+pub type BadOldType = writing.BadOldType
 pub type Kind = descriptions.Kind
 pub type Field = descriptions.Field
 pub type Description = descriptions.Description

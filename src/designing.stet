@@ -7,38 +7,17 @@ import ./descriptions {
 import ./layouts
 import ./naming
 import ./parser { Rule }
-import ./records { Problem, Record, field_problems, is_well_formed, listed }
+import ./records { IllegalRecord, Misfit, Problem, Record, field_problems, is_well_formed }
+import ./refusals { DesignError }
 import ./rules as ruling {
   allow_a_record, has_required, is_in_a_condition, is_legal, is_mentioned, obeys,
 }
 import ./simplifying { agrees }
 import ./split_on { can_follow, fields_to_split, is_never_free, split_further }
 import ./splitting
-import ./writing
+import ./writing { BadOldType }
 
-part proofs/designing
-
-pub type DesignError =
-  | repeated_field(Text)
-  | bad_rule(rule: Text, line: Int, column: Int, message: Text)
-  | contradiction(rules: List<Text>)  // No record is legal, and each of these plays a part in that.
-  | too_many_cases(max_cases: Int)
-  | unknown_split(Text)      // `split_on` has a name that's no field's.
-  | unmentioned_split(Text)  // It has a field that no rule mentions.
-
-DesignError is Shown {
-  fn text(self) -> Text {
-    match self {
-      :repeated_field(name) => "there are two fields named {name}"
-      :bad_rule(rule, line, column, message) => "{message}, at {line}:{column} of the rule: {rule}"
-      :contradiction(rules) => "no record can satisfy these rules: {rules.join("; ")}"
-      :too_many_cases(max_cases) =>
-        "a variant needs more cases than max_cases, which is {max_cases}"
-      :unknown_split(name) => "can't split on {name}, since there is no field named {name}"
-      :unmentioned_split(name) => "can't split on {name}, since no rule mentions it"
-    }
-  }
-}
+part promises, proofs/designing
 
 // The variants that replace an old record.
 pub type Design {
@@ -72,31 +51,6 @@ pub type Design {
   claim allow_a_record(@rules, @kinds)
   // This judges a name by its variant's cases. Design.new claims the same of the legal records.
   claim every variant in @description.variants { descriptions.are_well_named(variant.cases) }
-
-// Says that every legal record that has the first field on has the second on too.
-spec fn Design.brings(self, first: Text, second: Text) -> Bool {
-  every on: SpecSet<Text> {
-    if is_legal(@rules, @kinds, on) and on.has(first) { on.has(second) }
-  }
-}
-
-// Says that these words are fields that the case turns on, that they bring all the others and none
-// that it turns off, and that none of them brings another.
-spec fn Design.are_words_for(self, words: [Text], case: Case) -> Bool {
-  (every word in words { case.fixed.get(word) == true and words.count_of(word) == 1 })
-    and (every name, is_on in case.fixed {
-      is_on == any word in words { @brings(word, name) }
-    })
-    and every word in words {
-      every other in words { other == word or not @brings(other, word) }
-    }
-}
-
-spec fn Design.names_well(self, case: Case) -> Bool {
-  any words: List<Text> {
-    naming.spells(case.name, words) and @are_words_for(words, case)
-  }
-}
 
 // Works out the variants for a record with these fields. README.md has the language of the rules.
 // Some rules need a number of cases that doubles with each field, which `max_cases` guards against.
@@ -228,13 +182,6 @@ pub fn Design.problems<V: Owned + Copy>(self, record: Record<V>) -> List<Problem
     + broken.map(rule => Problem.broken_rule(rule.text))
 }
 
-// A record that fits no case. Its index is its position in the list that was checked, from 0.
-pub data Misfit { index: Size, problems: List<Problem> }
-
-Misfit is Shown {
-  fn text(self) -> Text { "record {@index} {listed(@problems)}" }
-}
-
 // Lists the records that fit no case, in order.
 pub fn Design.report<V: Owned + Copy>(self, existing: [Record<V>]) -> List<Misfit> {
   claim every index, record in existing {
@@ -253,12 +200,6 @@ pub fn Design.report<V: Owned + Copy>(self, existing: [Record<V>]) -> List<Misfi
   }
 
   misfits
-}
-
-pub data IllegalRecord { problems: List<Problem> }
-
-IllegalRecord is Shown {
-  fn text(self) -> Text { "the record {listed(@problems)}" }
 }
 
 // Converts an old record to a value of the new type.
@@ -283,20 +224,6 @@ pub fn Design.to_old<V: Owned + Copy>(self, value: Value<V>) -> Record<V> fails 
   claim if succeeds { stands_for(@description, value, result, result.fields_on()) }
 
   converting.to_record(@description, @kinds, value)
-}
-
-// Why converters can't be written for an old type with this name.
-pub type BadOldType = empty | same_as_new_type(Text) | same_as_variant_type(Text)
-
-BadOldType is Shown {
-  fn text(self) -> Text {
-    match self {
-      :empty => "the old type's name is empty"
-      :same_as_new_type(name) => "the old type can't be {name}, which is the new type's name"
-      :same_as_variant_type(name) =>
-        "the old type can't be {name}, which is a variant's type's name"
-    }
-  }
 }
 
 // Writes source to put beside the declarations, with converters between the user's old record type

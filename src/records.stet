@@ -26,6 +26,19 @@ Problem is Shown {
   }
 }
 
+// A record that fits no case. Its index is its position in the list that was checked, from 0.
+pub data Misfit { index: Size, problems: List<Problem> }
+
+Misfit is Shown {
+  fn text(self) -> Text { "record {@index} {listed(@problems)}" }
+}
+
+pub data IllegalRecord { problems: List<Problem> }
+
+IllegalRecord is Shown {
+  fn text(self) -> Text { "the record {listed(@problems)}" }
+}
+
 pub fn listed(problems: [Problem]) -> Text { problems.map(problem => "{problem}").join(", and ") }
 
 // The names of the fields that are on.

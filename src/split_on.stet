@@ -1,9 +1,9 @@
 // Follows a design's `split_on`. The layout is first worked out as if there were no list, and then
 // each case that leaves a listed field free becomes two.
 import ./descriptions { Description, Kind, kind_in }
-import ./designing { DesignError }
 import ./layouts { Layout, fits, has_no_overlap, first_position, is_in_a_variant, simplest_first }
 import ./parser { Rule }
+import ./refusals { DesignError }
 import ./rules { is_mentioned }
 import ./simplifying { Settings }
 import ./splitting {

@@ -9,6 +9,20 @@ import ./parser { Rule }
 import ./rules
 import ./simplifying { Settings }
 
+// Why converters can't be written for an old type with this name.
+pub type BadOldType = empty | same_as_new_type(Text) | same_as_variant_type(Text)
+
+BadOldType is Shown {
+  fn text(self) -> Text {
+    match self {
+      :empty => "the old type's name is empty"
+      :same_as_new_type(name) => "the old type can't be {name}, which is the new type's name"
+      :same_as_variant_type(name) =>
+        "the old type can't be {name}, which is a variant's type's name"
+    }
+  }
+}
+
 // The types that the text declares or converts between.
 type Names { old: Text, new: Text, converter: Text, illegal: Text, misfit: Text }
 
