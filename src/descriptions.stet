@@ -205,6 +205,12 @@ internal fn describe(
 
 // Returns the fields that these cases are split on, which are their variant's own.
 pub fn fields_of(cases: [Settings], fields: [Field]) -> List<Field> {
+  claim if have_no_repeats(fields) { have_no_repeats(result) }
+  claim every field in result { fields.has(field) }
+  claim every name: Text {
+    kind_in(result, name) == if splits_on(cases, name) { kind_in(fields, name) } else { none }
+  }
+
   fields.filter(field => is_split_on(cases, field.name))
 }
 

@@ -8,9 +8,9 @@ import ./layouts
 import ./naming
 import ./parser { Rule }
 import ./records { IllegalRecord, Misfit, Problem, Record, field_problems, is_well_formed }
-import ./refusals { DesignError }
+import ./refusals { DesignError, is_first_fault }
 import ./rules as ruling {
-  allow_a_record, has_required, is_in_a_condition, is_legal, is_mentioned, obeys,
+  allow_a_record, has_required, is_in_a_condition, is_legal, is_mentioned, obeys, parse_rules,
 }
 import ./simplifying { agrees }
 import ./split_on { can_follow, fields_to_split, is_never_free, split_further }
@@ -62,68 +62,40 @@ pub fn Design.new(
   max_cases: Int? = none,
   split_on: List<Text> = [],
 ) -> Design fails DesignError {
-  claim if succeeds { result.rules.map(rule => rule.text) == rules }
-  claim if succeeds {
-    result.kinds.size == fields.size
-      and every field in fields { result.kinds.get(field.name) == field.kind }
-  }
-
-  // A field that no rule mentions is shared by all the cases, just as it was declared.
-  claim if succeeds {
-    every field in fields {
-      is_mentioned(result.rules, field.name) or result.description.shared.has(field)
-    }
-  }
-
-  // So is one that's only in counts that are always true or never, unless it's listed.
-  claim if succeeds {
-    every field in fields {
-      is_in_a_condition(result.rules, field.name)
-        or split_on.has(field.name)
-        or result.description.shared.has(field)
-    }
-  }
-
-  // A listed field is never a Bool or an optional.
+  claim if succeeds { result.is_made_of(fields, rules) }
+  claim if succeeds { keeps_types(result.description, fields) }
+  claim if succeeds { result.shares_unmentioned_fields(fields) }
+  claim if succeeds { result.shares_fields_in_no_condition(fields, split_on) }
+  claim if succeeds { result.names_cases_well() }
   claim if succeeds {
     every each in split_on { is_never_free(result.description, each) }
   }
 
-  // The shared fields, and each case's, are listed once each, with the types that they were given.
-  claim if succeeds { keeps_types(result.description, fields) }
-
-  // A case's name hides nothing, and has no needless field.
-  claim if succeeds {
-    every variant in result.description.variants {
-      every case in variant.cases { result.names_well(case) }
-    }
+  // A design is refused for the first fault that it has, and is otherwise made of these rules.
+  claim (fails :repeated_field(_)) == not have_no_repeats(fields)
+  claim if kinds_of(fields) returns kinds {
+    (fails :bad_rule(_, _, _, _)) == (parse_rules(rules, kinds) fails _)
   }
 
-  // A design is refused only for the reason that it gives, and is otherwise made of these rules.
-  claim (fails :repeated_field(_)) == not have_no_repeats(fields)
-  claim if fails :too_many_cases(limit) { max_cases == limit }
-  claim if kinds_of(fields) returns kinds {
-    (fails :bad_rule(_, _, _, _)) == (ruling.parse_rules(rules, kinds) fails _)
-      and if ruling.parse_rules(rules, kinds) returns parsed {
-        (fails :contradiction(_)) == not allow_a_record(parsed, kinds)
-          and (if fails :contradiction(texts) {
-            ruling.conflict(parsed, kinds) is some(named) and texts == named.map(rule => rule.text)
-          })
-          and (fails :unknown_split(_) | :unmentioned_split(_))
-            == (allow_a_record(parsed, kinds) and not can_follow(split_on, kinds, parsed))
-          and (if fails :unknown_split(each) { split_on.has(each) and not kinds.has(each) })
-          and (if fails :unmentioned_split(each) {
-            split_on.has(each) and kinds.has(each) and not can_follow([each], kinds, parsed)
-          })
-          and if succeeds {
-            identical(result.rules, parsed) and identical(result.kinds, kinds)
-          }
-      }
+  claim if kinds_of(fields) returns kinds and parse_rules(rules, kinds) returns parsed {
+    if fails error { is_first_fault(error, kinds, parsed, max_cases, split_on) }
+  }
+
+  claim if succeeds
+      and kinds_of(fields) returns kinds
+      and parse_rules(rules, kinds) returns parsed {
+    identical(result.kinds, kinds)
+      and identical(result.rules, parsed)
+      and can_follow(split_on, kinds, parsed)
   }
 
   kinds = kinds_of(fields)
-  parsed = ruling.parse_rules(rules, kinds) catch e {
+  parsed = parse_rules(rules, kinds) catch e {
     fail :bad_rule(e.text, e.error.line, e.error.column, e.error.message)
+  }
+
+  prove every each: Text {
+    if is_in_a_condition(parsed, each) { is_mentioned(parsed, each) }
   }
 
   if ruling.conflict(parsed, kinds) is some(conflict) {

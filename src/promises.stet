@@ -1,6 +1,35 @@
 // The terms in which Design.new makes its claims.
 part of designing
 
+spec fn Design.is_made_of(self, fields: [Field], rules: [Text]) -> Bool {
+  @rules.map(rule => rule.text) == rules
+    and @kinds.size == fields.size
+    and every field in fields { @kinds.get(field.name) == field.kind }
+}
+
+// Says that a field that no rule mentions is shared by all the cases, just as it was declared.
+spec fn Design.shares_unmentioned_fields(self, fields: [Field]) -> Bool {
+  every field in fields {
+    is_mentioned(@rules, field.name) or @description.shared.has(field)
+  }
+}
+
+// Says the same of one that's only in counts such as "at most 2 of (a, b)", unless it's listed.
+spec fn Design.shares_fields_in_no_condition(self, fields: [Field], split_on: [Text]) -> Bool {
+  every field in fields {
+    is_in_a_condition(@rules, field.name)
+      or split_on.has(field.name)
+      or @description.shared.has(field)
+  }
+}
+
+// Says that no case's name hides anything, or has a needless field.
+spec fn Design.names_cases_well(self) -> Bool {
+  every variant in @description.variants {
+    every case in variant.cases { @names_well(case) }
+  }
+}
+
 // Says that every legal record that has the first field on has the second on too.
 spec fn Design.brings(self, first: Text, second: Text) -> Bool {
   every on: SpecSet<Text> {
