@@ -110,18 +110,18 @@ fn check_factoring(description: Description, field: Field, legal: [Record<Text>]
 }
 
 // The fields of a rule "exactly one of (a, b, c)" that lists just fields.
-fn kinds_in(rule: Rule) -> List<Text> {
+fn alternatives_in(rule: Rule) -> List<Text> {
   :exactly(1, parts) = rule else return []
   names = parts.filter_map(part => if part is :on(name) { some(name) } else { none })
   if names.size == parts.size { names } else { [] }
 }
 
-// A field that makes no difference to a kind is a Bool or an optional in each record of that kind,
-// unless it's listed.
-fn check_kind(design: Design, kind: Str, field: Field, legal: [Record<Text>]) {
-  of_kind = legal.filter(record => Rule.on(kind).is_true(record))
-  if is_free(field, of_kind) {
-    for record in of_kind { expect shape_of(design, record).1.has(field) }
+// A field that makes no difference to an alternative is a Bool or an optional in each record that
+// has it, unless it's listed.
+fn check_alternative(design: Design, alternative: Str, field: Field, legal: [Record<Text>]) {
+  with_it = legal.filter(record => Rule.on(alternative).is_true(record))
+  if is_free(field, with_it) {
+    for record in with_it { expect shape_of(design, record).1.has(field) }
   }
 }
 
@@ -246,7 +246,9 @@ fn check_promises(fields: List<Field>, rules: [Rule], texts: List<Text>, split_o
     expect is_mentioned or design.description.shared.has(field)
     check_factoring(design.description, field, legal, split_on.has(field.name))
     if not split_on.has(field.name) {
-      for kind in rules.flat_map(kinds_in) { check_kind(design, kind, field, legal) }
+      for alternative in rules.flat_map(alternatives_in) {
+        check_alternative(design, alternative, field, legal)
+      }
     }
   }
 
@@ -320,8 +322,8 @@ test "so does one whose groups of rules share a field that may make no differenc
   }
 }
 
-// Asks for some of these fields to be on or off. One kind's rule often leaves out what another's
-// has.
+// Asks for some of these fields to be on or off. One alternative's rule often leaves out what
+// another's has.
 fn random_demand(edit rng: random.Rng, options: [Field]) -> Rule {
   var parts = options.map(field => Rule.on(field.name))
   for edit part in parts {
@@ -333,16 +335,18 @@ fn random_demand(edit rng: random.Rng, options: [Field]) -> Rule {
   :at_least(if rng.below(2) == 0 { 1 } else { parts.size }, parts)
 }
 
-// Two lists of kinds may share a field, and one may have a field twice.
-test "so does one whose records are of several kinds, each with a rule of its own" (seed: u64) {
+// Two lists of alternatives may share a field, and one may have a field twice.
+test "so does one whose records have several alternatives, each with a rule of its own" (
+  seed: u64,
+) {
   var rng = random.new(seed)
   for _ in 0..10 {
     fields = random_fields(edit rng, 9)
-    (kinds, options) = (fields[..5], fields[5..])
+    (alternatives, options) = (fields[..5], fields[5..])
     lists: List<[Field]> = if rng.below(3) > 0 {
-      [kinds]
+      [alternatives]
     } else {
-      [kinds[..3], kinds[2 + rng.below(2)..]]
+      [alternatives[..3], alternatives[2 + rng.below(2)..]]
     }
 
     var rules = List<Rule>()
@@ -352,8 +356,8 @@ test "so does one whose records are of several kinds, each with a rule of its ow
       rules.push(if rng.below(4) == 0 { :at_most(1, parts) } else { :exactly(1, parts) })
     }
 
-    for kind in kinds {
-      rules.push(:if_then(:on(kind.name), random_demand(edit rng, options)))
+    for alternative in alternatives {
+      rules.push(:if_then(:on(alternative.name), random_demand(edit rng, options)))
     }
 
     if rng.below(4) == 0 { rules.push(random_rule(edit rng, fields, 1)) }

@@ -8,9 +8,9 @@ fn flags_and_details(count: Int) -> List<Field> {
 
 fn detail_rules(count: Int) -> List<Text> { List.filled_by(count, i => "x{i} exactly when f{i}") }
 
-test "one kind out of 30, each with its own detail, is 30 cases" {
-  one_kind = "exactly one of ({List.filled_by(30, i => "f{i}").join(", ")})"
-  design = Design.new("Event", flags_and_details(30), detail_rules(30) + [one_kind])
+test "one alternative out of 30, each with its own detail, is 30 cases" {
+  choice = "exactly one of ({List.filled_by(30, i => "f{i}").join(", ")})"
+  design = Design.new("Event", flags_and_details(30), detail_rules(30) + [choice])
   expect design.description.variants.map(variant => variant.cases.size) == [30]
 
   record = Record<Int> { flags: Set.of<Text>(["f17"]), values: Map.of_pairs([("x17", 5)]) }

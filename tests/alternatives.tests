@@ -1,4 +1,4 @@
-// Designs whose records are each of one kind, out of several that a rule lists.
+// Designs whose records each have one alternative, out of several that a rule lists.
 import random
 import variants { Design, Field, flag, optional, required }
 
@@ -46,17 +46,17 @@ const wordings: List<Text> = ["exactly one", "at most one"]
 
 fn numbered(prefix: Str, count: Size) -> List<Text> { List.filled_by(count, i => "{prefix}{i}") }
 
-// Each option is needed by one kind, and forbidden by the next.
+// Each option is needed by one alternative, and forbidden by the next.
 fn paired(wording: Str, count: Size, max_cases: Int) -> Design {
-  kinds = numbered("k", count)
-  fields =
-    kinds.map(name => flag(name)) + numbered("x", count / 2).map(name => optional(name, "Text"))
+  alternatives = numbered("k", count)
+  fields = alternatives.map(name => flag(name))
+    + numbered("x", count / 2).map(name => optional(name, "Text"))
   rules = List.filled_by(count, i => "if k{i} then {["", "not "][i % 2]}x{i / 2}")
-  Design.new("Event", fields, ["{wording} of ({kinds.join(", ")})"] + rules, max_cases)
+  Design.new("Event", fields, ["{wording} of ({alternatives.join(", ")})"] + rules, max_cases)
 }
 
 // Splitting on the options first would double the time with each, and run out of it.
-test "kinds that each need or forbid one field get a case each" {
+test "alternatives that each need or forbid one field get a case each" {
   count = each(34, 100)
   cases = cases_of(paired("exactly one", count, 100))
   expect cases.map(((name, _)) => name).sorted() == numbered("k", count).sorted()
@@ -71,33 +71,37 @@ test "kinds that each need or forbid one field get a case each" {
   }
 }
 
-test "34 such kinds are promptly refused by a limit of 33" {
+test "34 such alternatives are promptly refused by a limit of 33" {
   expect paired(wordings[each(0..2)], 34, 33) fails :too_many_cases(33)
 }
 
-test "there's at most one more case if a record can be of no kind" {
+test "there's at most one more case if a record can have no alternative" {
   expect cases_of(paired("at most one", 34, 100)).size <= 35
 }
 
-// Each kind needs or forbids some of the options, in one rule or in several.
-fn check_random_kinds(
+// Each alternative needs or forbids some of the options, in one rule or in several.
+fn check_random_alternatives(
   edit rng: random.Rng,
   wording: Str,
   count: Size,
   options: Size,
   each_has: Size,
 ) {
-  kinds = numbered("k", count)
+  alternatives = numbered("k", count)
   var names = numbered("x", options), demands = Map<Text, Map<Text, Bool>>()
-  var fields =
-    (kinds + names).map(name => if rng.below(2) == 0 { flag(name) } else { optional(name, "Text") })
-  var rules: List<Text> = ["{wording} of ({kinds.join(", ")})"]
-  for kind in kinds {
+  var fields = (alternatives + names).map(name => if rng.below(2) == 0 {
+    flag(name)
+  } else {
+    optional(name, "Text")
+  })
+
+  var rules: List<Text> = ["{wording} of ({alternatives.join(", ")})"]
+  for alternative in alternatives {
     rng.shuffle(edit names)
-    demands[kind] = Map.of(names[..each_has], name => (name, rng.below(2) == 0))
-    parts = demands[kind].map((name, is_on) => if is_on { name } else { "not {name}" })
+    demands[alternative] = Map.of(names[..each_has], name => (name, rng.below(2) == 0))
+    parts = demands[alternative].map((name, is_on) => if is_on { name } else { "not {name}" })
     for some_parts in parts.chunks(1 + rng.below(each_has)) {
-      rules.push("if {kind} then {some_parts.join(" and ")}")
+      rules.push("if {alternative} then {some_parts.join(" and ")}")
     }
   }
 
@@ -106,22 +110,23 @@ fn check_random_kinds(
   max_cases = count + Int(wording == "at most one")
   description = Design.new("Event", fields, rules, max_cases).description
 
-  // A kind has one case, and has no option fixed but those that it asks about.
-  for kind in kinds {
-    [case] = description.variants[0].cases.filter(each => each.fixed.get(kind) != false)
-      else panic("{kind} is split")
+  // An alternative has one case, and has no option fixed but those that it asks about.
+  for alternative in alternatives {
+    [case] = description.variants[0].cases.filter(each => each.fixed.get(alternative) != false)
+      else panic("{alternative} is split")
     if wording == "exactly one" {
       for name in names {
-        expect (case.fixed.get(name) else description.fixed.get(name)) == demands[kind].get(name)
+        expect (case.fixed.get(name) else description.fixed.get(name))
+          == demands[alternative].get(name)
       }
     }
   }
 }
 
-test "any kinds that only need or forbid fields get a case each" (seed: u64) {
+test "any alternatives that only need or forbid fields get a case each" (seed: u64) {
   var rng = random.new(seed)
   options = 1 + rng.below(12)
-  check_random_kinds(
+  check_random_alternatives(
     edit rng,
     wordings[rng.below(2)],
     2 + rng.below(15),
@@ -133,10 +138,10 @@ test "any kinds that only need or forbid fields get a case each" (seed: u64) {
 test "so do dozens of them, promptly" {
   var rng = random.new(1)
   (count, options, each_has) = each((80, 30, 5), (40, 60, 8))
-  check_random_kinds(edit rng, wordings[each(0..2)], count, options, each_has)
+  check_random_alternatives(edit rng, wordings[each(0..2)], count, options, each_has)
 }
 
-test "the most informative field still comes first if it matters to every kind" {
+test "the most informative field still comes first if it matters to every alternative" {
   fields = "morning early1 early2 late1 late2".words().map(name => flag(name))
   rules: List<Text> = [
     "at most one of (early1, late1)",
