@@ -1,15 +1,10 @@
 // Designs whose records each have one alternative, out of several that a rule lists.
 import random
-import variants { Design, Field, flag, optional, required }
-
-fn cases_of(design: Design) -> List<(Text, List<Field>)> {
-  [state] = design.description.variants else panic("expected one variant")
-  state.cases.map(case => (case.name, case.fields))
-}
+import variants { Design, flag, optional, required }
+import ./helpers { cases_of, flags, numbered, optionals }
 
 fn delivery(options: Str, max_cases: Int? = none, split_on: List<Text> = []) -> Design {
-  fields = "courier pickup sms walk_in".words().map(name => flag(name))
-    + options.words().map(name => optional(name, "Text"))
+  fields = flags("courier pickup sms walk_in") + optionals(options)
   rules: List<Text> = [
     "exactly one of (courier, pickup, sms, walk_in)",
     "if courier then address and email and not phone",
@@ -43,8 +38,6 @@ test "a pickup isn't split on its address, whatever the fields' order" {
 }
 
 const wordings: List<Text> = ["exactly one", "at most one"]
-
-fn numbered(prefix: Str, count: Size) -> List<Text> { List.filled_by(count, i => "{prefix}{i}") }
 
 // Each option is needed by one alternative, and forbidden by the next.
 fn paired(wording: Str, count: Size, max_cases: Int) -> Design {
@@ -89,10 +82,8 @@ fn check_random_alternatives(
 ) {
   alternatives = numbered("k", count)
   var names = numbered("x", options), demands = Map<Text, Map<Text, Bool>>()
-  var fields = (alternatives + names).map(name => if rng.below(2) == 0 {
-    flag(name)
-  } else {
-    optional(name, "Text")
+  var fields = (alternatives + names).map(name => {
+    if rng.below(2) == 0 { flag(name) } else { optional(name, "Text") }
   })
 
   var rules: List<Text> = ["{wording} of ({alternatives.join(", ")})"]
@@ -142,7 +133,7 @@ test "so do dozens of them, promptly" {
 }
 
 test "the most informative field still comes first if it matters to every alternative" {
-  fields = "morning early1 early2 late1 late2".words().map(name => flag(name))
+  fields = flags("morning early1 early2 late1 late2")
   rules: List<Text> = [
     "at most one of (early1, late1)",
     "at most one of (early2, late2)",
@@ -154,12 +145,7 @@ test "the most informative field still comes first if it matters to every altern
 }
 
 fn payment(first_rule: Text) -> Design {
-  fields = [
-    optional("card", "Text"),
-    optional("iban", "Text"),
-    flag("cash"),
-    optional("note", "Text"),
-  ]
+  fields = optionals("card iban") + flags("cash") + optionals("note")
   Design.new("Payment", fields, [first_rule, "if cash then not note"])
 }
 

@@ -1,9 +1,6 @@
-import variants { Design, Field, Value, flag, optional }
+import variants { Design, Value }
+import ./helpers { flags, optionals }
 import ./orders { order, values_for }
-
-fn flags(names: Str) -> List<Field> { names.words().map(name => flag(name)) }
-
-fn optionals(names: Str) -> List<Field> { names.words().map(name => optional(name, "Text")) }
 
 // The rules that each of these fields needs the one before it.
 fn in_stages(names: Str) -> List<Text> {

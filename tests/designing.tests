@@ -1,4 +1,5 @@
 import variants { Design, Field, flag, optional, required }
+import ./helpers { cases_in, flags }
 import ./orders { order_design }
 
 test "an order has five cases, and shares the fields that no rule mentions" {
@@ -7,7 +8,7 @@ test "an order has five cases, and shares the fields that no rule mentions" {
 
   [state] = description.variants else panic("expected one variant")
   expect state.name == "state" and state.type_name == "OrderState"
-  expect state.cases.map(case => (case.name, case.fields)) == [
+  expect cases_in(state) == [
     ("plain", []),
     ("cancelled", [optional("reason", "Text")]),
     ("paid", [required("receipt", "Text")]),
@@ -112,9 +113,9 @@ test "a flag that makes no difference doesn't move a variant forward" {
 }
 
 test "a needless rule joins two variants" {
-  flags = "paid shipped gift wrapped".words().map(name => flag(name))
+  order = flags("paid shipped gift wrapped")
   rules: List<Text> = ["if shipped then paid", "if wrapped then gift"]
-  expect Design.new("Order", flags, rules).description.declarations() == """
+  expect Design.new("Order", order, rules).description.declarations() == """
     pub data Order \{
       paid_state: OrderPaidState,
       gift_state: OrderGiftState,
@@ -130,7 +131,7 @@ test "a needless rule joins two variants" {
 
     """
 
-  joined = Design.new("Order", flags, rules + ["if shipped and wrapped then paid"])
+  joined = Design.new("Order", order, rules + ["if shipped and wrapped then paid"])
   expect joined.description.declarations() == """
     pub data Order \{
       state: OrderState,
@@ -146,16 +147,17 @@ test "a needless rule joins two variants" {
 }
 
 test "a limit of 0 cases only allows a design with no variant" {
-  flags: List<Field> = [flag("a"), flag("b")]
-  description = Design.new("T", flags, ["a"], max_cases: 0).description
+  description = Design.new("T", flags("a b"), ["a"], max_cases: 0).description
   expect description.variants.is_empty() and description.shared == [flag("b")]
   expect first_refusal("a b", ["a or b"], [])
     == "a variant needs more cases than max_cases, which is 0"
 }
 
 fn first_refusal(names: Str, rules: List<Text>, split_on: List<Text>) -> Text {
-  flags = names.words().map(name => flag(name))
-  _ = Design.new("T", flags, rules, max_cases: 0, split_on: split_on) catch e { return "{e}" }
+  _ = Design.new("T", flags(names), rules, max_cases: 0, split_on: split_on) catch e {
+    return "{e}"
+  }
+
   "accepted"
 }
 
@@ -168,8 +170,8 @@ test first_refusal {
 }
 
 test "a variant's type doesn't take the name of another's" {
-  flags = "is_paid isPaid x y".words().map(name => flag(name))
-  design = Design.new("Clash", flags, ["x only when is_paid", "y only when isPaid"])
+  rules: List<Text> = ["x only when is_paid", "y only when isPaid"]
+  design = Design.new("Clash", flags("is_paid isPaid x y"), rules)
   expect design.description.variants.map(variant => (variant.name, variant.type_name))
     == [("is_paid_state", "ClashIsPaidState"), ("isPaid_state", "ClashIsPaidState_2")]
 }

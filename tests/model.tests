@@ -1,18 +1,9 @@
 // Checks the spec's promises on random designs, by trying every record and every value. The rules
 // are judged by the plain model in model_rules.tests.
 import random
-import variants {
-  Case, Description, Design, Field, Problem, Record, Value, Variant, flag, optional, required,
-}
+import variants { Case, Description, Design, Field, Problem, Record, Value, Variant, required }
+import ./helpers { random_field }
 import ./model_rules { Rule, every_record, random_names, random_rule }
-
-fn random_field(edit rng: random.Rng, name: Str) -> Field {
-  match rng.below(9) {
-    0 => required(name, "Text")
-    1..=4 => flag(name)
-    else => optional(name, "Text")
-  }
-}
 
 fn random_fields(edit rng: random.Rng, count: Int) -> List<Field> {
   random_names(edit rng, count).map(name => random_field(edit rng, name))
@@ -51,7 +42,7 @@ fn model_words(case: Case, fields: [Field], legal: [Record<Text>]) -> List<Text>
   })
 }
 
-fn numbered(wanted: Text, taken: [Text]) -> Text {
+fn first_unused(wanted: Text, taken: [Text]) -> Text {
   choices = [wanted] + List.filled_by(taken.size, at => "{wanted}_{at + 2}")
   choices.first_where(choice => not taken.has(choice)) else panic("there's one choice to spare")
 }
@@ -69,7 +60,8 @@ fn check_names(variant: Variant, fields: [Field], legal: [Record<Text>]) {
       expect not words.any(other => other != word and brings(legal, other, word))
     }
 
-    expect case.name == numbered(if words.is_empty() { "plain" } else { words.join("_") }, taken)
+    expect case.name
+      == first_unused(if words.is_empty() { "plain" } else { words.join("_") }, taken)
     taken.push(case.name)
   }
 }
@@ -87,7 +79,7 @@ fn check_variants(variants: [Variant], fields: [Field]) {
   var taken = copy names
   for at, variant in variants {
     wanted = if variants.size == 1 { "state" } else { "{names[firsts[at]]}_state" }
-    expect variant.name == numbered(wanted, taken)
+    expect variant.name == first_unused(wanted, taken)
     taken.push(variant.name)
     expect variant.cases.map(case => case.fixed.count((_, is_on) => is_on)).is_sorted()
   }

@@ -1,5 +1,6 @@
 // Designs that are given fields to split on.
 import variants { Design, Field, Problem, Value, flag, optional, required }
+import ./helpers { cases_in, cases_of, numbered }
 import ./orders { flags_for, order, values_for }
 
 fn order_split_on(split_on: List<Text>, max_cases: Int? = none) -> Design {
@@ -17,10 +18,6 @@ fn order_split_on(split_on: List<Text>, max_cases: Int? = none) -> Design {
     "refunded only when paid",
   ]
   Design.new("Order", fields, rules, max_cases, split_on)
-}
-
-fn cases_of(design: Design, at: Int = 0) -> List<(Text, List<Field>)> {
-  design.description.variants[at].cases.map(case => (case.name, case.fields))
 }
 
 const receipt = required("receipt", "Text")
@@ -78,7 +75,7 @@ test "only the listed field's variant changes" {
   rules: List<Text> = ["exactly one of (card, iban)", "wrapped only when gift"]
   design = Design.new("Sale", fields, rules, split_on: ["wrapped"])
   expect design.description.variants.map(variant => variant.name) == ["gift_state", "card_state"]
-  expect cases_of(design) == [("plain", []), ("gift", []), ("wrapped", [])]
+  expect cases_in(design.description.variants[0]) == [("plain", []), ("gift", []), ("wrapped", [])]
   expect design.description.variants[1] == Design.new("Sale", fields, rules).description.variants[1]
 }
 
@@ -99,8 +96,8 @@ test "a listed field that the rules mention, but don't restrict, gets a variant 
   design = Design.new("Parcel", parcel, ["lost only when sent", rule], split_on: ["gift"])
   expect design.description.shared == [required("id", "Text")]
   expect design.description.variants.map(variant => variant.name) == ["gift_state", "sent_state"]
-  expect cases_of(design, 0) == [("plain", []), ("gift", [])]
-  expect cases_of(design, 1) == [("plain", []), ("sent", [flag("lost")])]
+  expect cases_in(design.description.variants[0]) == [("plain", []), ("gift", [])]
+  expect cases_in(design.description.variants[1]) == [("plain", []), ("sent", [flag("lost")])]
   expect Design.new("Parcel", parcel, [rule], 1, ["gift"]) fails :too_many_cases(1)
 }
 
@@ -123,7 +120,7 @@ test refusal {
 }
 
 fn options_split_on(count: Size, listed: Size, max_cases: Int? = none) -> Design {
-  names = List.filled_by(count, i => "f{i}")
+  names = numbered("f", count)
   fields = [flag("active")] + names.map(name => flag(name))
   rules = names.map(name => "{name} only when active")
   Design.new("Profile", fields, rules, max_cases, copy names[..listed])

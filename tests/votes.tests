@@ -1,14 +1,13 @@
 // Designs that count the votes of many members, each of whom has rules of their own.
 import random
 import variants { Design, flag }
+import ./helpers { numbered }
 
 fn design(names: [Text], rules: List<Text>) -> Design {
   Design.new("Ballot", names.map(name => flag(name)), rules, max_cases: 100)
 }
 
-fn votes(choice: Str, members: Size) -> List<Text> { List.filled_by(members, i => "{choice}{i}") }
-
-fn yes_and_no(members: Size) -> List<Text> { votes("yes", members) + votes("no", members) }
+fn yes_and_no(members: Size) -> List<Text> { numbered("yes", members) + numbered("no", members) }
 
 fn rules_asking_for(needed: Int, members: Size) -> List<Text> {
   List.filled_by(members, i => "not (yes{i} and no{i})")
@@ -65,7 +64,7 @@ test "so is any such slip, whatever its wording and order" {
   var rng = random.new(u64(3 * count_wording + member_wording))
   members = 20
   choices = ["yes", "no", "blank"][..2 + rng.below(2)].map(choice => "{choice}")
-  names = choices.flat_map(choice => votes(choice, members))
+  names = choices.flat_map(choice => numbered(choice, members))
   sign = ["", "not "][rng.below(2)]
 
   var cast = names.map(name => sign + name)

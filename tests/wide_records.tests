@@ -1,15 +1,10 @@
 // Records with far more fields than could be handled by trying every combination.
 import random
-import variants { Design, Field, Record, flag, optional }
-
-fn flags_and_details(count: Int) -> List<Field> {
-  List.filled_by(count, i => flag("f{i}")) + List.filled_by(count, i => optional("x{i}", "Int"))
-}
-
-fn detail_rules(count: Int) -> List<Text> { List.filled_by(count, i => "x{i} exactly when f{i}") }
+import variants { Design, Record }
+import ./helpers { detail_rules, flags_and_details, numbered }
 
 test "one alternative out of 30, each with its own detail, is 30 cases" {
-  choice = "exactly one of ({List.filled_by(30, i => "f{i}").join(", ")})"
+  choice = "exactly one of ({numbered("f", 30).join(", ")})"
   design = Design.new("Event", flags_and_details(30), detail_rules(30) + [choice])
   expect design.description.variants.map(variant => variant.cases.size) == [30]
 
@@ -47,7 +42,7 @@ test "the limit stops a split that would need a billion cases" {
 }
 
 test "so it does for a count that can be met in a hundred million ways" {
-  rule = "at most 15 of ({List.filled_by(30, i => "f{i}").join(", ")})"
+  rule = "at most 15 of ({numbered("f", 30).join(", ")})"
   expect Design.new("Pick", flags_and_details(30), [rule], max_cases: 100) fails :too_many_cases(_)
 }
 
@@ -84,7 +79,7 @@ test "the limit stops any large count, whatever small rules go with it" (seed: u
 
 test "two large counts that can't both be met are a contradiction" (seed: u64) {
   var rng = random.new(seed)
-  var names = List.filled_by(36, i => "f{i}")
+  var names = numbered("f", 36)
   limit = 12 + rng.below(12)
   upper = "{["at most", "exactly"][rng.below(2)]} {limit} of ({names.join(", ")})"
   rng.shuffle(edit names)

@@ -1,5 +1,6 @@
 // The scripts in test/ compile and run the written text. These tests only need to look at it.
-import variants { Design, flag, optional }
+import variants { Design }
+import ./helpers { detail_rules, flags_and_details }
 import ./orders { order_design }
 
 test "an old type's name can't be empty, or one that the declarations use" {
@@ -25,10 +26,7 @@ test "the same design gives the same text" {
 }
 
 fn size_for_pairs(count: Size) -> Size {
-  fields =
-    List.filled_by(count, n => flag("f{n}")) + List.filled_by(count, n => optional("x{n}", "Text"))
-  rules = List.filled_by(count, n => "x{n} exactly when f{n}")
-  Design.new("Wide", fields, rules).converters("OldWide").size
+  Design.new("Wide", flags_and_details(count), detail_rules(count)).converters("OldWide").size
 }
 
 test "independent variants add to the text's size" {

@@ -1,18 +1,11 @@
 // Prints a program for test/compared.sh. It has the written text of many random designs, and tests
 // that expect it to do just what the package's own calls did here, for every record.
 import random
-import variants { Design, Field, Record, flag, optional, required }
+import variants { Design, Field, Record }
+import ../helpers { random_field }
 
 const design_count = 150
 const split_count = 75  // These come after those, and have fields to split on.
-
-fn random_field(edit rng: random.Rng, name: Str) -> Field {
-  match rng.below(9) {
-    0 => required(name, "Text")
-    1..=4 => flag(name)
-    else => optional(name, "Text")
-  }
-}
 
 // allow(may-not-terminate): each part is shallower than its rule.
 fn random_rule(edit rng: random.Rng, fields: [Field], depth: Int) -> Text {
