@@ -9,6 +9,23 @@ fn random_fields(edit rng: random.Rng, count: Int) -> List<Field> {
   random_names(edit rng, count).map(name => random_field(edit rng, name))
 }
 
+// A design, what it was made from, and the records that the model calls legal.
+type Trial {
+  fields: List<Field>,
+  rules: List<Rule>,
+  texts: List<Text>,
+  split_on: List<Text>,
+  legal: List<Record<Text>>,
+  design: Design,
+}
+
+// Makes the same design again, with another limit or list.
+fn Trial.again(self, max_cases: Int?, split_on: List<Text>) -> Design {
+  Design.new("T", @fields, @texts, max_cases, split_on)
+}
+
+fn Trial.mentions(self, name: Str) -> Bool { @rules.any(rule => rule.mentions(name)) }
+
 // This goes by the lists of fields alone, as someone who wrote the types out would.
 fn every_value(description: Description) -> List<Value<Text>> {
   var shapes: List<(List<Text>, List<Field>)> = [([], description.shared)]
@@ -21,6 +38,49 @@ fn every_value(description: Description) -> List<Value<Text>> {
   shapes.flat_map(((cases, fields)) => {
     every_record(fields).map(held => Value { cases, flags: held.flags, values: held.values })
   })
+}
+
+// The new type has one value for each legal record, and no others.
+fn check_round_trips(trial: Trial) {
+  Trial { legal, design, .. } = trial
+  values = every_value(design.description)
+  expect values.size == legal.size
+  for record in legal {
+    value = design.to_new(record)
+    expect values.has(value) and design.to_old(value) == record
+  }
+
+  for value in values {
+    record = design.to_old(value)
+    expect legal.has(record) and design.to_new(record) == value
+  }
+}
+
+// Just the illegal records are reported, each with the rules that it breaks, and none converts.
+fn check_report(trial: Trial) {
+  Trial { fields, rules, texts, legal, design, .. } = trial
+  records = every_record(fields)
+  reported = design.report(records).map(misfit => records[misfit.index])
+  expect reported == records.filter(record => not legal.has(record))
+  for record in reported {
+    broken = List.filled_by(rules.size, at => at).filter(at => not rules[at].is_true(record))
+    expect design.problems(record) == broken.map(at => Problem.broken_rule(texts[at]))
+    expect design.to_new(record) fails _
+  }
+}
+
+fn check_unmentioned_fields_are_shared(trial: Trial) {
+  for field in trial.fields {
+    expect trial.mentions(field.name) or trial.design.description.shared.has(field)
+  }
+}
+
+// A limit that the largest variant just meets changes nothing, and a lower one refuses the design.
+fn check_limit_on_cases(trial: Trial) {
+  description = trial.design.description
+  most = description.variants.map(variant => variant.cases.size).max() else return
+  expect trial.again(most, trial.split_on).description == description
+  expect trial.again(most - 1, trial.split_on) fails :too_many_cases(_)
 }
 
 fn brings(legal: [Record<Text>], first: Str, second: Str) -> Bool {
@@ -47,22 +107,25 @@ fn first_unused(wanted: Text, taken: [Text]) -> Text {
   choices.first_where(choice => not taken.has(choice)) else panic("there's one choice to spare")
 }
 
-fn check_names(variant: Variant, fields: [Field], legal: [Record<Text>]) {
-  var taken: List<Text> = ["none", "some"]
-  for case in variant.cases {
-    words = model_words(case, fields, legal)
+fn check_case_names(trial: Trial) {
+  Trial { fields, legal, design, .. } = trial
+  for variant in design.description.variants {
+    var taken: List<Text> = ["none", "some"]
+    for case in variant.cases {
+      words = model_words(case, fields, legal)
 
-    // The name hides nothing that the case turns on, and suggests nothing that it turns off.
-    for name, is_on in case.fixed { expect is_on == words.any(word => brings(legal, word, name)) }
+      // The name hides nothing that the case turns on, and suggests nothing that it turns off.
+      for name, is_on in case.fixed { expect is_on == words.any(word => brings(legal, word, name)) }
 
-    // No word is needless.
-    for word in words {
-      expect not words.any(other => other != word and brings(legal, other, word))
+      // No word is needless.
+      for word in words {
+        expect not words.any(other => other != word and brings(legal, other, word))
+      }
+
+      wanted = if words.is_empty() { "plain" } else { words.join("_") }
+      expect case.name == first_unused(wanted, taken)
+      taken.push(case.name)
     }
-
-    expect case.name
-      == first_unused(if words.is_empty() { "plain" } else { words.join("_") }, taken)
-    taken.push(case.name)
   }
 }
 
@@ -70,9 +133,9 @@ fn is_split_on(variant: Variant, name: Str) -> Bool {
   variant.cases.any(case => case.fixed.has(name))
 }
 
-// The order and the names that NOTES.md gives the variants, and the order of their cases.
-fn check_variants(variants: [Variant], fields: [Field]) {
-  names = flags_first(fields)
+fn check_order_and_names_of_variants(trial: Trial) {
+  variants = trial.design.description.variants
+  names = flags_first(trial.fields)
   firsts = variants.filter_map(variant => names.find_where(name => is_split_on(variant, name)))
   expect firsts.size == variants.size and firsts.is_sorted()
 
@@ -81,6 +144,11 @@ fn check_variants(variants: [Variant], fields: [Field]) {
     wanted = if variants.size == 1 { "state" } else { "{names[firsts[at]]}_state" }
     expect variant.name == first_unused(wanted, taken)
     taken.push(variant.name)
+  }
+}
+
+fn check_order_of_cases(trial: Trial) {
+  for variant in trial.design.description.variants {
     expect variant.cases.map(case => case.fixed.count((_, is_on) => is_on)).is_sorted()
   }
 }
@@ -94,11 +162,14 @@ fn is_free(field: Field, records: [Record<Text>]) -> Bool {
 
 // A field is in a variant just if it varies, and either it's listed or switching it can make a
 // legal record illegal.
-fn check_factoring(description: Description, field: Field, legal: [Record<Text>], is_listed: Bool) {
-  varies = 0 < legal.count(record => Rule.on(field.name).is_true(record)) < legal.size
-  expect description.variants.count(variant => is_split_on(variant, field.name))
-    == Int(varies and (is_listed or not is_free(field, legal)))
-  expect description.fixed.has(field.name) == (not varies and field.kind is not :required)
+fn check_factoring(trial: Trial) {
+  Trial { fields, split_on, legal, design, .. } = trial
+  for field in fields {
+    varies = 0 < legal.count(record => Rule.on(field.name).is_true(record)) < legal.size
+    expect design.description.variants.count(variant => is_split_on(variant, field.name))
+      == Int(varies and (split_on.has(field.name) or not is_free(field, legal)))
+    expect design.description.fixed.has(field.name) == (not varies and field.kind is not :required)
+  }
 }
 
 // The fields of a rule "exactly one of (a, b, c)" that lists just fields.
@@ -110,15 +181,21 @@ fn alternatives_in(rule: Rule) -> List<Text> {
 
 // A field that makes no difference to an alternative is a Bool or an optional in each record that
 // has it, unless it's listed.
-fn check_alternative(design: Design, alternative: Str, field: Field, legal: [Record<Text>]) {
-  with_it = legal.filter(record => Rule.on(alternative).is_true(record))
-  if is_free(field, with_it) {
-    for record in with_it { expect shape_of(design, record).1.has(field) }
+fn check_alternatives_keep_their_options(trial: Trial) {
+  Trial { fields, rules, split_on, legal, design, .. } = trial
+  for alternative in rules.flat_map(alternatives_in) {
+    with_it = legal.filter(record => Rule.on(alternative).is_true(record))
+    for field in fields {
+      if split_on.has(field.name) or not is_free(field, with_it) { continue }
+      for record in with_it { expect shape_of(design, record).1.has(field) }
+    }
   }
 }
 
 // No variant has fields from two groups of rules that only share fields that are factored out.
-fn check_independence(variants: [Variant], fields: [Field], rules: [Rule]) {
+fn check_independence(trial: Trial) {
+  Trial { fields, rules, design, .. } = trial
+  variants = design.description.variants
   names = flags_first(fields).filter(name => variants.any(variant => is_split_on(variant, name)))
   for variant in variants {
     own = names.filter(name => is_split_on(variant, name))
@@ -155,24 +232,46 @@ fn shape_of(design: Design, record: Record<Text>) -> (Map<Text, Bool>, Set<Field
 
 // A record's case is the one that it has with no list, and also says whether each listed field is
 // on.
-fn check_split(design: Design, unlisted: Design, split_on: [Text], record: Record<Text>) {
-  (before, stored_before) = shape_of(unlisted, record)
-  var fixed = before, stored = Set<Field>()
-  for field in stored_before {
-    if field.kind is :required or not split_on.has(field.name) {
-      stored.add(field)
-      continue
+fn check_only_listed_fields_change(listed: Trial, unlisted: Trial) {
+  for record in listed.legal {
+    (before, stored_before) = shape_of(unlisted.design, record)
+    var fixed = before, stored = Set<Field>()
+    for field in stored_before {
+      if field.kind is :required or not listed.split_on.has(field.name) {
+        stored.add(field)
+        continue
+      }
+
+      fixed[field.name] = Rule.on(field.name).is_true(record)
+      if record.values.has(field.name) { stored.add(required(field.name, field.type_name)) }
     }
 
-    fixed[field.name] = Rule.on(field.name).is_true(record)
-    if record.values.has(field.name) { stored.add(required(field.name, field.type_name)) }
+    expect shape_of(listed.design, record) == (fixed, stored)
   }
-
-  expect shape_of(design, record) == (fixed, stored)
 }
 
-// Checks the design with no list, and then with a random one.
-fn check_design(edit rng: random.Rng, fields: List<Field>, rules: [Rule]) {
+fn check_order_and_repeats_are_ignored(listed: Trial) {
+  expect listed.again(none, Set.of(listed.split_on).keys().sorted()).description
+    == listed.design.description
+}
+
+fn Trial.can_list(self, field: Field) -> Bool { field.kind is :required or @mentions(field.name) }
+
+fn check_unmentioned_field_is_refused(edit rng: random.Rng, listed: Trial) {
+  field = rng.choice(listed.fields.filter(each => not listed.can_list(each))) else return
+  expect listed.again(none, listed.split_on + [field.name]) fails :unmentioned_split(field.name)
+}
+
+// Returns the same trial with some fields listed, in any order, and some of them twice.
+fn Trial.with_random_list(self, edit rng: random.Rng) -> Trial {
+  allowed = @fields.filter(field => @can_list(field))
+  var split_on = allowed.flat_map(field => List.filled(rng.below(3), field.name))
+  rng.shuffle(edit split_on)
+  Trial { ..self, design: @again(none, split_on), split_on }
+}
+
+// Runs each of the checks above, on the design with no list and with a random one.
+fn run_every_check(edit rng: random.Rng, fields: List<Field>, rules: List<Rule>) {
   texts = rules.map(rule => rule.written(edit rng))
   legal = every_record(fields).filter(record => rules.all(rule => rule.is_true(record)))
   if legal.is_empty() {
@@ -180,78 +279,25 @@ fn check_design(edit rng: random.Rng, fields: List<Field>, rules: [Rule]) {
     return
   }
 
-  check_promises(fields, rules, texts, [])
-
-  allowed = fields.filter(field => can_be_listed(field, rules))
-  var split_on = allowed.flat_map(field => List.filled(rng.below(3), field.name))
-  rng.shuffle(edit split_on)
-  check_promises(fields, rules, texts, split_on)
-
-  design = Design.new("T", fields, texts, split_on: split_on)
-  unlisted = Design.new("T", fields, texts)
-  for record in legal { check_split(design, unlisted, split_on, record) }
-  expect Design.new("T", fields, texts, split_on: Set.of(split_on).keys().sorted()).description
-    == design.description
-
-  if rng.choice(fields.filter(field => not allowed.has(field))) is some(field) {
-    expect Design.new(
-      "T",
-      fields,
-      texts,
-      split_on: split_on + [field.name],
-    ) fails :unmentioned_split(field.name)
-  }
-}
-
-fn can_be_listed(field: Field, rules: [Rule]) -> Bool {
-  field.kind is :required or rules.any(rule => rule.mentions(field.name))
-}
-
-fn check_promises(fields: List<Field>, rules: [Rule], texts: List<Text>, split_on: List<Text>) {
-  records = every_record(fields)
-  legal = records.filter(record => rules.all(rule => rule.is_true(record)))
-  design = Design.new("T", fields, texts, split_on: split_on)
-  values = every_value(design.description)
-
-  // The new type has one value for each legal record, and no others.
-  expect values.size == legal.size
-  for record in legal {
-    value = design.to_new(record)
-    expect values.has(value) and design.to_old(value) == record
+  design = Design.new("T", fields, texts)
+  unlisted = Trial { fields, rules, texts, split_on: [], legal, design }
+  listed = unlisted.with_random_list(edit rng)
+  for trial in [unlisted, listed] {
+    check_round_trips(trial)
+    check_report(trial)
+    check_unmentioned_fields_are_shared(trial)
+    check_limit_on_cases(trial)
+    check_case_names(trial)
+    check_order_and_names_of_variants(trial)
+    check_order_of_cases(trial)
+    check_factoring(trial)
+    check_alternatives_keep_their_options(trial)
+    check_independence(trial)
   }
 
-  for value in values {
-    record = design.to_old(value)
-    expect legal.has(record) and design.to_new(record) == value
-  }
-
-  reported = design.report(records).map(misfit => records[misfit.index])
-  expect reported == records.filter(record => not legal.has(record))
-  for record in reported {
-    broken = List.filled_by(rules.size, at => at).filter(at => not rules[at].is_true(record))
-    expect design.problems(record) == broken.map(at => Problem.broken_rule(texts[at]))
-    expect design.to_new(record) fails _
-  }
-
-  for field in fields {
-    is_mentioned = rules.any(rule => rule.mentions(field.name))
-    expect is_mentioned or design.description.shared.has(field)
-    check_factoring(design.description, field, legal, split_on.has(field.name))
-    if not split_on.has(field.name) {
-      for alternative in rules.flat_map(alternatives_in) {
-        check_alternative(design, alternative, field, legal)
-      }
-    }
-  }
-
-  if design.description.variants.map(variant => variant.cases.size).max() is some(most) {
-    expect Design.new("T", fields, texts, most, split_on).description == design.description
-    expect Design.new("T", fields, texts, most - 1, split_on) fails :too_many_cases(_)
-  }
-
-  check_variants(design.description.variants, fields)
-  check_independence(design.description.variants, fields, rules)
-  for variant in design.description.variants { check_names(variant, fields, legal) }
+  check_only_listed_fields_change(listed, unlisted)
+  check_order_and_repeats_are_ignored(listed)
+  check_unmentioned_field_is_refused(edit rng, listed)
 }
 
 test "a design keeps the spec's promises" (seed: u64) {
@@ -259,7 +305,7 @@ test "a design keeps the spec's promises" (seed: u64) {
   for _ in 0..5 {
     fields = random_fields(edit rng, 1 + rng.below(8))
     rules = List.filled_by(rng.below(6), _ => random_rule(edit rng, fields, 2))
-    check_design(edit rng, fields, rules)
+    run_every_check(edit rng, fields, rules)
   }
 }
 
@@ -273,7 +319,7 @@ test "so does one whose fields mostly need each other" (seed: u64) {
     })
 
     rules = needs + [random_rule(edit rng, fields, 2)]
-    check_design(edit rng, fields, rules)
+    run_every_check(edit rng, fields, rules)
   }
 }
 
@@ -290,7 +336,7 @@ test "so does one with several variants, whose fields have the names that those 
     var mixed = copy fields
     rng.shuffle(edit mixed)
     rules = mixed.chunks(3 + rng.below(5)).map(group => random_rule(edit rng, group, 3))
-    check_design(edit rng, fields, rules)
+    run_every_check(edit rng, fields, rules)
   }
 }
 
@@ -310,7 +356,7 @@ test "so does one whose groups of rules share a field that may make no differenc
       })
     }
 
-    check_design(edit rng, fields, rules)
+    run_every_check(edit rng, fields, rules)
   }
 }
 
@@ -354,6 +400,6 @@ test "so does one whose records have several alternatives, each with a rule of i
 
     if rng.below(4) == 0 { rules.push(random_rule(edit rng, fields, 1)) }
     rng.shuffle(edit rules)
-    check_design(edit rng, fields, rules)
+    run_every_check(edit rng, fields, rules)
   }
 }
