@@ -1,16 +1,9 @@
 #!/bin/sh
 # Adds the package to a new project as README.md says to, and releases programs there. The package's
-# own proofs don't show that this works. It runs in the package's folder.
-set -eu
+# own proofs don't show that this works.
+. test/standalone.inc
 
-package=$PWD
-scratch=$(mktemp -d)
-trap 'rm -rf "$scratch"' EXIT
-
-# Prints README.md's first block of code in this language.
-readme_block() {
-  sed -n "/^\`\`\`$1\$/,/^\`\`\`\$/p" "$package/README.md" | sed '1d;/^```$/,$d'
-}
+section='# variants'
 
 # Releases the program that's on standard input.
 release() {
@@ -23,14 +16,11 @@ expect_no_proofs() {
   if grep '^Proved' ../report; then exit 1; fi
 }
 
-cd "$scratch"
-stet new program tool empty
-cd program
 stet add "$package" local/variants
 
-readme_block stet | release
+readme_block "$section" stet 1 | release
 expect_no_proofs
-readme_block text > ../expected
+readme_block "$section" text 1 > ../expected
 out/main | diff ../expected -
 
 # The demo makes every call but `converters`, which test/migrating.sh releases.

@@ -1,4 +1,4 @@
-# For the scripts that try written converters. It makes a project that doesn't have the package, and
+# For the scripts that need a project of a user's. It makes one that doesn't have the package yet, and
 # goes there. It isn't a script itself.
 set -eu
 
@@ -17,6 +17,18 @@ cleanly() {
     cut -c 1-400 ../report
     exit 1
   fi
+}
+
+# Prints a block of code from README.md, given its section's heading, its language, and its position
+# among that section's blocks in that language.
+readme_block() {
+  awk -v heading="$1" -v fence="\`\`\`$2" -v wanted="$3" '
+    /^##? / { in_section = ($0 == heading) }
+    /^```$/ { in_block = 0 }
+    in_block { print; found = 1 }
+    in_section && $0 == fence && ++seen == wanted { in_block = 1 }
+    END { exit !found }
+  ' "$package/README.md"
 }
 
 cd "$scratch"
