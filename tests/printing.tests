@@ -1,8 +1,5 @@
 import variants { Design, flag, optional }
 import ./orders { order_design }
-import ./printed/order { Order }
-
-const order_source: [u8] = embed "printed/order.stet"
 
 test "an order's declarations" {
   expect order_design().description.declarations() == """
@@ -20,13 +17,6 @@ test "an order's declarations" {
       | shipped(receipt: Text, tracking: Text, delivered_at: Moment?)
 
     """
-}
-
-test "the declarations are Stet that compiles" {
-  // The formatter has put the file's record on one line, with no comma at its end.
-  declarations = order_design().description.declarations().replace(",\n}", " }")
-  expect declarations.words().list() == order_source.utf8_lossy().words().list()
-  expect Order { id: 1, gift_note: none, state: :paid("r1") }.state is :paid(_)
 }
 
 test "a flag that's still free is a Bool, and each variant is a field" {

@@ -1,6 +1,8 @@
-// Prints a module for test/declarations.sh to compile. It has the declarations of some awkward
-// designs, and code that builds each record and case from the fields that its description lists.
+// Prints a module for test/declarations.sh to compile. It has the declarations of the spec's order
+// and of some awkward designs, and code that builds each record and case from the fields that its
+// description lists.
 import variants { Description, Design, Field, flag, optional, required }
+import ../orders { order_design }
 
 // Stet's reserved words, then some that are keywords in places, and the members of every variant.
 pub const keywords = """
@@ -71,7 +73,12 @@ fn named_by(word: Str, number: Int) -> List<Design> {
 }
 
 fn designs() -> List<Design> {
-  var all: List<Design> = [several_variants(), clashing_names(), Design.new("Empty", [], [])]
+  var all: List<Design> = [
+    order_design(),
+    several_variants(),
+    clashing_names(),
+    Design.new("Empty", [], []),
+  ]
   all += clashing_types()
   for number, word in keywords.words().list() { all += named_by(word, number) }
   all
