@@ -3,7 +3,7 @@
 # own proofs don't show that this works.
 . test/standalone.inc
 
-section='# variants'
+section='## Records as data'
 
 # Releases the program that's on standard input.
 release() {

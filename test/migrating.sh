@@ -1,8 +1,8 @@
 #!/bin/sh
-# Follows "A whole migration" in README.md, step by step.
+# Follows "Migrating a record type" in README.md, step by step.
 . test/standalone.inc
 
-section='## A whole migration'
+section='## Migrating a record type'
 
 readme_block "$section" stet 1 > src/legacy.stet
 stet add "$package" local/variants
@@ -12,8 +12,10 @@ stet release src/writer/main.stet
 readme_block "$section" sh 1 > ../steps
 sh -e ../steps
 test ! -e deps/local.variants
+readme_block "$section" text 1 > ../expected
+head -n "$(wc -l < ../expected)" src/orders.stet | diff ../expected -
 
 readme_block "$section" stet 3 > src/main.stet
 cleanly release
-readme_block "$section" text 1 > ../expected
+readme_block "$section" text 2 > ../expected
 out/main | diff ../expected -

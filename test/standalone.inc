@@ -23,7 +23,7 @@ cleanly() {
 # among that section's blocks in that language.
 readme_block() {
   awk -v heading="$1" -v fence="\`\`\`$2" -v wanted="$3" '
-    /^##? / { in_section = ($0 == heading) }
+    /^## / { in_section = ($0 == heading) }
     /^```$/ { in_block = 0 }
     in_block { print; found = 1 }
     in_section && $0 == fence && ++seen == wanted { in_block = 1 }
