@@ -133,6 +133,9 @@ pub fn is_possible(condition: Condition) -> Bool {
 
 // A search remembers what it has found impossible. What's left of a count is the same whichever of
 // the earlier fields were on, so it would otherwise be tried again for every choice of them.
+//
+// `begun` is a stack of clusters of fields. The first has all the fields, and there's another for
+// each field that's being tried. It only steers which field is next, as ordering.stet explains.
 type Search { dead_ends: Set<Condition>, begun: List<Set<Text>> }
   claim every condition in @dead_ends { not can_be_true(condition) }
 
