@@ -176,7 +176,7 @@ Most of these are tested by trying every record and value of random designs agai
 - `max_cases` refuses just the designs that are over it, and does so promptly for a large count or a long
   `split_on`. Up to 100 alternatives that only need or forbid fields promptly get a case each, and a count
   that's one too high for its members is promptly called a contradiction.
-- The rest of [Names](#names) holds, and the variants and their cases are in order.
+- The rest of [Names](#names) holds, and variants and cases are in the order that NOTES.md gives.
 - A report gives the right problems for a record, and each refusal is worded rightly.
 
 The rest are tested on the printed text, mostly by scripts that compile it in a project of its own.
